@@ -1,0 +1,18 @@
+# Notes
+
+## Open questions
+- **How tight is too tight?** SPEC.md gives no figure. The cord is taken to be round and hard, and a
+  plain weave of such cord jams when neighbouring strands are √3 thicknesses apart, centre to
+  centre. Anything closer is refused, though a soft cord might squash into it. The figure comes
+  from geometry, and hasn't been tried with real rope.
+- **Should there be room to double the knot?** Sailors often follow the cord round a second or a
+  third time. SPEC.md doesn't ask for that, so a design is for one ply.
+
+## Rules that must always hold
+1. One cord ties the whole knot: its leads and bights have no common factor, and it goes round
+   every pin once and ends where it began.
+2. The finished cord goes over, under, over, under, all the way round.
+3. The instructions only send me over or under cord that I've already laid.
+4. Each crossing is in the instructions exactly once.
+5. I'm never given a design that's too tight for my cord, and never turned away if one would fit.
+6. The picture shows the knot that the instructions tie.
