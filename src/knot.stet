@@ -1,0 +1,91 @@
+// A Turk's head as a pattern, with no measurements.
+//
+// The unrolled band is a grid. Row 0 holds the top pins, row `leads` holds the bottom pins, and the
+// cord crosses itself on the rows between. Columns are half a pin apart, and wrap round the handle.
+// A pass runs from a pin on one edge to a pin on the other, by steps of one row and one column to
+// the right. Passes count from 0 here, and the even ones run downward.
+
+// This keeps the product of two counts within an Int.
+pub const max_count = 1_000_000_000
+
+// A braid needs three strands, and with one bight the cord would only be twisted, not knotted.
+pub const min_leads = 3
+pub const min_bights = 2
+
+pub type Leads = Int where min_leads <= it <= max_count
+pub type Bights = Int where min_bights <= it <= max_count
+
+pub type Knot { pub readonly leads: Leads, pub readonly bights: Bights }
+  claim @leads.gcd(@bights) == 1
+
+pub data Point { column: Int, row: Int }
+pub type Edge = top | bottom
+pub type Side = over | under
+
+// Each edge's pins are numbered from 1, in the direction that the cord travels.
+pub data Pin { edge: Edge, number: Int }
+
+// Returns none if the counts have a common factor, since that knot would take several cords.
+pub fn Knot.of(leads: Leads, bights: Bights) -> Knot? {
+  claim (result is none) == (leads.gcd(bights) != 1)
+  claim if result is some(knot) { knot.leads == leads and knot.bights == bights }
+
+  if leads.gcd(bights) != 1 { return none }
+  Knot { leads, bights }
+}
+
+pub fn Knot.passes(self) -> Int { 2 * @bights }
+
+pub fn Knot.crossings(self) -> Int { (@leads - 1) * @bights }
+
+pub fn runs_down(pass: Int) -> Bool { pass % 2 == 0 }
+
+// Where a pass is after some steps. Steps 0 and `leads` are at pins, and the rest are at crossings.
+pub fn Knot.point(self, pass: Int, step: Int) -> Point {
+  require 0 <= pass < @passes(), 0 <= step <= @leads
+
+  Point {
+    column: (pass * @leads + step) % (2 * @bights),
+    row: if runs_down(pass) { step } else { @leads - step },
+  }
+}
+
+fn pin_at(point: Point) -> Pin {
+  Pin { edge: if point.row == 0 { :top } else { :bottom }, number: point.column / 2 + 1 }
+}
+
+pub fn Knot.start_pin(self, pass: Int) -> Pin {
+  require 0 <= pass < @passes()
+
+  pin_at(@point(pass, 0))
+}
+
+pub fn Knot.end_pin(self, pass: Int) -> Pin {
+  require 0 <= pass < @passes()
+
+  pin_at(@point(pass, @leads))
+}
+
+// How a pass lies at a crossing of the finished knot. Downward passes are on top in the odd rows.
+pub fn Knot.side(self, pass: Int, step: Int) -> Side {
+  require 0 <= pass < @passes(), 0 < step < @leads
+
+  is_odd_row = @point(pass, step).row % 2 == 1
+  if runs_down(pass) == is_odd_row { :over } else { :under }
+}
+
+// Each pass begins where the one before it ended, and the last ends where the first began.
+pub proof fn closes_into_a_ring(knot: Knot, pass: Int) {
+  require 0 <= pass < knot.passes()
+
+  claim knot.end_pin(pass) == knot.start_pin(if pass + 1 < knot.passes() { pass + 1 } else { 0 })
+}
+
+// The cord alternates along each pass, round each pin, and across the join of its two ends.
+pub proof fn alternates(knot: Knot, pass: Int) {
+  require 0 <= pass < knot.passes()
+
+  claim every step in 2..knot.leads { knot.side(pass, step) != knot.side(pass, step - 1) }
+  claim knot.side(pass, knot.leads - 1)
+    != knot.side(if pass + 1 < knot.passes() { pass + 1 } else { 0 }, 1)
+}
