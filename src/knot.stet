@@ -4,6 +4,7 @@
 // cord crosses itself on the rows between. Columns are half a pin apart, and wrap round the handle.
 // A pass runs from a pin on one edge to a pin on the other, by steps of one row and one column to
 // the right. Passes count from 0 here, and the even ones run downward.
+part proofs/knot
 
 // This keeps the product of two counts within an Int.
 pub const max_count = 1_000_000_000
@@ -15,8 +16,13 @@ pub const min_bights = 2
 pub type Leads = Int where min_leads <= it <= max_count
 pub type Bights = Int where min_bights <= it <= max_count
 
-pub type Knot { pub readonly leads: Leads, pub readonly bights: Bights }
+pub type Knot {
+  pub readonly leads: Leads,
+  pub readonly bights: Bights,
+  trips_per_pin: Int,  // This many trips down and back leave the cord one pin further round.
+}
   claim @leads.gcd(@bights) == 1
+  claim 0 < @trips_per_pin < @bights and @trips_per_pin * @leads % @bights == 1
 
 pub data Point { column: Int, row: Int }
 pub type Edge = top | bottom
@@ -31,7 +37,11 @@ pub fn Knot.of(leads: Leads, bights: Bights) -> Knot? {
   claim if result is some(knot) { knot.leads == leads and knot.bights == bights }
 
   if leads.gcd(bights) != 1 { return none }
-  Knot { leads, bights }
+  for trips_per_pin in 1..bights {
+    if trips_per_pin * leads % bights == 1 { return Knot { leads, bights, trips_per_pin } }
+  }
+
+  panic("with no common factor, the cord reaches every pin")
 }
 
 pub fn Knot.passes(self) -> Int { 2 * @bights }
@@ -74,6 +84,15 @@ pub fn Knot.side(self, pass: Int, step: Int) -> Side {
   if runs_down(pass) == is_odd_row { :over } else { :under }
 }
 
+// The other pass at a crossing. It's the one that ends `step` pins on from where this one starts.
+pub fn Knot.crossed_pass(self, pass: Int, step: Int) -> Int {
+  require 0 <= pass < @passes(), 0 < step < @leads
+
+  claim 0 <= result < @passes()
+
+  (pass - 1 + 2 * step * @trips_per_pin) % @passes()
+}
+
 // Each pass begins where the one before it ended, and the last ends where the first began.
 pub proof fn closes_into_a_ring(knot: Knot, pass: Int) {
   require 0 <= pass < knot.passes()
@@ -88,4 +107,57 @@ pub proof fn alternates(knot: Knot, pass: Int) {
   claim every step in 2..knot.leads { knot.side(pass, step) != knot.side(pass, step - 1) }
   claim knot.side(pass, knot.leads - 1)
     != knot.side(if pass + 1 < knot.passes() { pass + 1 } else { 0 }, 1)
+}
+
+// No two passes start at the same pin. There are as many pins as passes, so each is used once.
+pub proof fn no_pin_is_used_twice(knot: Knot, pass: Int, other: Int) {
+  require 0 <= pass < other < knot.passes()
+
+  claim knot.start_pin(pass) != knot.start_pin(other)
+  claim every each_pass in 0..knot.passes() { 1 <= knot.start_pin(each_pass).number <= knot.bights }
+
+  remainder_keeps_parity(pass * knot.leads, knot.bights)
+  remainder_keeps_parity(other * knot.leads, knot.bights)
+  if pass % 2 == other % 2 { parallel_passes_stay_apart(knot, pass, other, 0) }
+}
+
+// `crossed_pass` really does go through the crossing, and on the opposite side.
+pub proof fn crossed_pass_is_there(knot: Knot, pass: Int, step: Int) {
+  require 0 <= pass < knot.passes(), 0 < step < knot.leads
+
+  claim knot.crossed_pass(pass, step) % 2 != pass % 2
+  claim knot.point(knot.crossed_pass(pass, step), knot.leads - step) == knot.point(pass, step)
+  claim knot.side(knot.crossed_pass(pass, step), knot.leads - step) != knot.side(pass, step)
+
+  unwrapped = pass - 1 + 2 * step * knot.trips_per_pin
+  other = unwrapped % (2 * knot.bights)
+  laps = unwrapped / (2 * knot.bights)
+  turns = knot.trips_per_pin * knot.leads / knot.bights
+  remainder_keeps_parity(unwrapped, knot.bights)
+  prove knot.trips_per_pin * knot.leads == turns * knot.bights + 1
+  prove other == unwrapped - laps * 2 * knot.bights
+  same_remainder(
+    other * knot.leads + knot.leads - step,
+    pass * knot.leads + step,
+    2 * knot.bights,
+    step * turns - laps * knot.leads,
+  )
+}
+
+// No third strand goes through a crossing.
+pub proof fn only_two_passes_meet(knot: Knot, pass: Int, step: Int, other: Int, other_step: Int) {
+  require 0 <= pass < knot.passes(), 0 < step < knot.leads
+  require 0 <= other < knot.passes(), 0 < other_step < knot.leads
+  require knot.point(pass, step) == knot.point(other, other_step)
+
+  claim (other == pass and other_step == step)
+    or (other == knot.crossed_pass(pass, step) and other_step == knot.leads - step)
+
+  crossed = knot.crossed_pass(pass, step)
+  crossed_pass_is_there(knot, pass, step)
+  if other % 2 == pass % 2 {
+    parallel_passes_stay_apart(knot, pass, other, step)
+  } else {
+    parallel_passes_stay_apart(knot, crossed, other, other_step)
+  }
 }

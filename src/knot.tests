@@ -22,4 +22,21 @@ test "the cord goes round every pin" {
 test "the largest counts don't overflow" {
   knot = Knot.of(max_count - 1, max_count) else panic("neighbours have no common factor")
   expect knot.end_pin(knot.passes() - 1) == knot.start_pin(0)
+  expect knot.crossed_pass(knot.passes() - 1, knot.leads - 1) == 2
+}
+
+test "the crossed pass is the one that a search of the whole cord finds" {
+  knot = Knot.of(each(3..10), each(2..10)) else return
+  for pass in 0..knot.passes() {
+    for step in 1..knot.leads {
+      var found = List<Int>()
+      for other in 0..knot.passes() {
+        for other_step in 1..knot.leads {
+          if knot.point(other, other_step) == knot.point(pass, step) { found.push(other) }
+        }
+      }
+
+      expect found == [pass, knot.crossed_pass(pass, step)].sorted()
+    }
+  }
 }
