@@ -1,0 +1,63 @@
+// The sailor's measurements, and whether a weave has room in them.
+part proofs/fit
+
+import ./knot { Bights, Leads }
+
+// Millimetres. The limit of 100 metres keeps the exact test in `has_room` within an i128.
+pub type Length = Decimal(3) where 0 < it <= 100_000, "must be above 0 and at most 100000 mm"
+
+pub data Measurements { diameter: Length, width: Length, cord: Length }
+
+// Once round the handle, in micrometres, along the middle of a cord that lies on it. That's where
+// the weave is most crowded. It's rounded down, so that it never overstates the room.
+pub fn Measurements.girth(self) -> Int {
+  (@diameter.units + @cord.units) * 3_141_592_653 / 1_000_000_000
+}
+
+// From the middle of the cord at one edge to its middle at the other, in micrometres.
+pub fn Measurements.span(self) -> Int { @width.units - @cord.units }
+
+// Parallel strands repeat every `girth / bights` round the band, and every `2 * span / (leads - 1)`
+// across it. If those are p and q, the strands are pq / √(p² + q²) apart. A plain weave of round
+// cord jams when that's less than √3 thicknesses. This is that test, squared and multiplied out.
+pub spec fn strands_are_clear(sizes: Measurements, leads: Int, bights: Int) -> Bool {
+  along = sizes.cord.units * bights * 2 * sizes.span()
+  across = sizes.cord.units * (leads - 1) * sizes.girth()
+  room = sizes.girth() * 2 * sizes.span()
+  sizes.span() > 0 and 3 * (along * along + across * across) <= room * room
+}
+
+pub fn Measurements.has_room(self, leads: Leads, bights: Bights) -> Bool {
+  claim result == strands_are_clear(self, leads, bights)
+
+  // Whatever the formula says, neighbouring bights never overlap, and nor do the two edges.
+  claim if result { bights * @cord.units < @girth() }
+  claim if result { 2 * @cord.units < @width.units }
+
+  proof clear_strands_are_few(self, leads, bights)
+  cord_along = @cord.units * bights
+  cord_across = @cord.units * (leads - 1)
+  if cord_along > @girth() or cord_across > 2 * @span() { return false }
+
+  along = i128(cord_along * 2 * @span())
+  across = i128(cord_across * @girth())
+  room = i128(@girth() * 2 * @span())
+  3 * (along * along + across * across) <= room * room
+}
+
+// Taking away leads or bights never makes a weave too tight.
+pub proof fn fewer_strands_are_clear(
+  sizes: Measurements,
+  leads: Int,
+  bights: Int,
+  more_leads: Int,
+  more_bights: Int,
+) {
+  require 1 <= leads <= more_leads, 0 <= bights <= more_bights
+  require strands_are_clear(sizes, more_leads, more_bights)
+
+  claim strands_are_clear(sizes, leads, bights)
+
+  squares_keep_order(bights, more_bights, sizes.cord.units * 2 * sizes.span())
+  squares_keep_order(leads - 1, more_leads - 1, sizes.cord.units * sizes.girth())
+}
