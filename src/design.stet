@@ -1,0 +1,137 @@
+// Chooses the knot for a handle.
+import ./fit { Measurements, fewer_strands_are_clear, strands_are_clear }
+import ./knot { Bights, Knot, Leads, max_count, min_bights, min_leads }
+
+// The counts that the sailor insists on, if any.
+pub data Wish { leads: Leads? = none, bights: Bights? = none }
+
+pub type Refusal = too_tight | needs_cords(Int)
+
+pub spec fn is_candidate(sizes: Measurements, wish: Wish, leads: Int, bights: Int) -> Bool {
+  (wish.leads else min_leads) <= leads <= (wish.leads else max_count)
+    and (wish.bights else min_bights) <= bights <= (wish.bights else max_count)
+    and leads.gcd(bights) == 1
+    and strands_are_clear(sizes, leads, bights)
+}
+
+// Returns the single-cord knot with the most crossings that has room, since that covers the handle
+// best. A tie goes to the one with fewer leads.
+pub fn choose(sizes: Measurements, wish: Wish) -> Knot {
+  claim if succeeds { is_candidate(sizes, wish, result.leads, result.bights) }
+
+  // It only refuses if nothing would fit, and nothing that would fit is fuller than its answer.
+  claim every leads: Int {
+    every bights: Int {
+      if is_candidate(sizes, wish, leads, bights) {
+        succeeds and (leads - 1) * bights <= result.crossings()
+      }
+    }
+  }
+
+  if wish.leads is some(leads) and wish.bights is some(bights) and leads.gcd(bights) > 1 {
+    fail Refusal.needs_cords(leads.gcd(bights))
+  }
+
+  (leads, bights) = fullest_counts(sizes, wish) else fail Refusal.too_tight
+  Knot.of(leads, bights) else panic("the search skips counts with a common factor")
+}
+
+fn fullest_counts(sizes: Measurements, wish: Wish) -> (Leads, Bights)? {
+  claim if result is some(counts) { is_candidate(sizes, wish, counts.0, counts.1) }
+  claim every leads: Int {
+    every bights: Int {
+      if is_candidate(sizes, wish, leads, bights) {
+        result is some(counts) and (leads - 1) * bights <= (counts.0 - 1) * counts.1
+      }
+    }
+  }
+
+  fewest_bights = wish.bights else min_bights
+  var best: (Leads, Bights)? = none, most_crossings = 0
+  for leads in (wish.leads else min_leads)..(wish.leads else max_count) + 1 {
+    invariant most_crossings >= 0
+    invariant if best is some(counts) {
+      is_candidate(sizes, wish, counts.0, counts.1) and most_crossings == (counts.0 - 1) * counts.1
+    } else {
+      most_crossings == 0
+    }
+
+    invariant every tried in min_leads..leads {
+      every bights: Int {
+        if is_candidate(sizes, wish, tried, bights) { (tried - 1) * bights <= most_crossings }
+      }
+    }
+
+    if not sizes.has_room(leads, fewest_bights) {
+      proof more_strands_are_tighter(sizes, leads, fewest_bights)
+      break
+    }
+
+    // Only bights that would beat the best are tried, which keeps the search close to linear.
+    to_beat = max(fewest_bights, most_crossings / (leads - 1) + 1)
+    prove every bights in fewest_bights..to_beat { (leads - 1) * bights <= most_crossings } by {
+      quotient_bound(most_crossings, leads - 1, bights)
+    }
+
+    prove every bights in to_beat..=max_count { (leads - 1) * bights > most_crossings } by {
+      quotient_bound(most_crossings, leads - 1, bights)
+    }
+
+    if most_bights(sizes, leads, to_beat, wish.bights else max_count) is some(bights) {
+      best = (leads, bights)
+      most_crossings = (leads - 1) * bights
+    }
+  }
+
+  best
+}
+
+// The most bights in `fewest..=most` that one cord can tie with these leads, and has room for.
+fn most_bights(sizes: Measurements, leads: Leads, fewest: Int, most: Bights) -> Bights? {
+  require fewest >= min_bights
+
+  claim if result is some(found) {
+    fewest <= found <= most and leads.gcd(found) == 1 and strands_are_clear(sizes, leads, found)
+  }
+
+  claim every bights in fewest..=most {
+    if leads.gcd(bights) == 1 and strands_are_clear(sizes, leads, bights) {
+      result is some(found) and bights <= found
+    }
+  }
+
+  var best: Bights? = none
+  for bights in fewest..most + 1 {
+    invariant if best is some(found) {
+      fewest <= found <= most and leads.gcd(found) == 1 and strands_are_clear(sizes, leads, found)
+    }
+
+    invariant every tried in fewest..bights {
+      if leads.gcd(tried) == 1 { best is some(found) and tried <= found }
+    }
+
+    if not sizes.has_room(leads, bights) {
+      proof more_strands_are_tighter(sizes, leads, bights)
+      break
+    }
+
+    if leads.gcd(bights) == 1 { best = bights }
+  }
+
+  best
+}
+
+// This is why each search can stop at the first weave that has no room.
+proof fn more_strands_are_tighter(sizes: Measurements, leads: Leads, bights: Bights) {
+  require not strands_are_clear(sizes, leads, bights)
+
+  claim every more_leads in leads..=max_count {
+    every more_bights in bights..=max_count {
+      not strands_are_clear(sizes, more_leads, more_bights)
+    }
+  } by {
+    if strands_are_clear(sizes, more_leads, more_bights) {
+      fewer_strands_are_clear(sizes, leads, bights, more_leads, more_bights)
+    }
+  }
+}
