@@ -1,0 +1,87 @@
+// The tying instructions, as text.
+import math { pi }
+import ./fit { Measurements }
+import ./knot { Knot, Pin }
+import ./tucks
+
+// Each end gets this many thicknesses of cord to hold on to.
+const tail_thicknesses = 30.0
+
+// A knot is tied loose and then drawn up.
+const slack = 1.1
+
+pub fn title(knot: Knot) -> Text { "Turk's head: {knot.leads} leads, {knot.bights} bights" }
+
+pub fn subtitle(sizes: Measurements) -> Text {
+  "Handle {sizes.diameter.text().without_trailing_zeros()} mm, "
+    + "band {sizes.width.text().without_trailing_zeros()} mm, "
+    + "cord {sizes.cord.text().without_trailing_zeros()} mm"
+}
+
+pub fn pin_name(pin: Pin) -> Text {
+  match pin.edge {
+    :top => "T{pin.number}"
+    :bottom => "B{pin.number}"
+  }
+}
+
+// Gives `print` a line at a time, so that a large knot is never held in memory.
+pub fn write<E>(sizes: Measurements, knot: Knot, print: fn(Str) fails E) {
+  print(preface(sizes, knot))
+  for pass in 0..knot.passes() { print(pass_line(knot, pass)) }
+  print("\nThe ends meet at T1. Pull the pins, work out the slack, and hide the ends.")
+}
+
+fn preface(sizes: Measurements, knot: Knot) -> Text {
+  metres = (cut_length(sizes, knot) / 100.0).ceil() / 10.0
+  pin_gap = pi * millimetres(sizes.diameter.units) / F64(knot.bights)
+
+  // The cord goes round the outside of the pins, so they stand a thickness in from each edge.
+  ring_gap = millimetres(sizes.width.units - 2 * sizes.cord.units)
+  alignment = if knot.leads % 2 == 0 { "straight below T1" } else { "midway between T1 and T2" }
+  """
+    {title(knot)}
+    {subtitle(sizes)}
+    {knot.passes()} passes, {knot.crossings()} crossings
+    Cut about {metres.to_fixed(1)} m of cord, which allows for slack and two tails.
+
+    Set two rings of {knot.bights} pins, {ring_gap.to_fixed(1)} mm apart, with a pin every {pin_gap.to_fixed(1)} mm.
+    Hold the handle upright, and number the pins from left to right:
+    T1 to T{knot.bights} at the top, and B1 to B{knot.bights} at the bottom. B1 is {alignment}.
+
+    Make one end fast at T1. Each pass slants right by {travel(knot)},
+    and then goes round the outside of its pin. Count only cord that is already
+    laid: "under 2" means under the next two strands that you meet.
+
+    """
+}
+
+// How far round a pass goes. Its pins alone don't say, since it may circle the handle on the way.
+fn travel(knot: Knot) -> Text {
+  half_spaces = knot.leads % (2 * knot.bights)
+  spaces = if half_spaces == 2 { "1 pin space" } else { "{F64(half_spaces) / 2.0} pin spaces" }
+  turns = knot.leads / (2 * knot.bights)
+  if turns == 0 { spaces } else { "{turns.with_noun("full turn", "full turns")} and {spaces}" }
+}
+
+fn pass_line(knot: Knot, pass: Int) -> Text {
+  runs = tucks.runs(tucks.of_pass(knot, pass))
+  moves = runs.map(run => "{run.side.name} {run.strands}").join(", ")
+  number = "{pass + 1}".pad_start("{knot.passes()}".size)
+  pin_width = "T{knot.bights}".size
+  from = pin_name(knot.start_pin(pass)).pad_end(pin_width)
+  to = pin_name(knot.end_pin(pass)).pad_end(pin_width)
+  "Pass {number}  {from} to {to}  {if runs.is_empty() { "free run" } else { moves }}"
+}
+
+// An estimate in millimetres. The weave is two cords deep, so each step goes round at the depth of
+// one cord, and climbs or dives by one.
+fn cut_length(sizes: Measurements, knot: Knot) -> F64 {
+  cord = millimetres(sizes.cord.units)
+  along = pi * (millimetres(sizes.diameter.units) + 2.0 * cord) / F64(2 * knot.bights)
+  across = millimetres(sizes.span()) / F64(knot.leads)
+  woven = along.hypot(across).hypot(cord) * F64(knot.passes() * knot.leads)
+  woven * slack + 2.0 * tail_thicknesses * cord
+}
+
+fn millimetres(micrometres: Int) -> F64 { F64(micrometres) / 1000.0 }
