@@ -6,6 +6,7 @@ import system
 import ./design { Refusal, Wish }
 import ./fit { Length, Measurements }
 import ./knot { Bights, Knot, Leads }
+import ./picture
 import ./sheet
 
 // Designs a Turk's head to fit a handle, and prints how to tie it.
@@ -15,6 +16,7 @@ data Options {
   cord: Length,      // the cord's thickness
   leads: Leads?,     // use this many strands across the band
   bights: Bights?,   // use this many scallops along each edge
+  svg: cli.File?,    // save a picture of the knot, unrolled
 }
 
 Options is cli.Cli {
@@ -31,7 +33,11 @@ fn explain(refusal: Refusal, wish: Wish) -> Text {
   }
 }
 
-fn write_design(sizes: Measurements, knot: Knot) {
+fn write_design(sizes: Measurements, knot: Knot, svg: Path?) {
+  if svg is some(path) {
+    io.save_or_print(path, add => add(picture.draw(sizes, knot)))
+  }
+
   io.with_stdout(add => sheet.write(sizes, knot, line => add("{line}\n")))
 }
 
@@ -43,7 +49,7 @@ fn main() -> u8 {
     return io.report(1, "collar: {system.unquoted_line(explain(refusal, wish))}")
   }
 
-  write_design(sizes, knot) catch e { return io.report(3, "collar: {e}") }
+  write_design(sizes, knot, options.svg?.path()) catch e { return io.report(3, "collar: {e}") }
 
   0
 }

@@ -1,5 +1,5 @@
 // These tests run the real main on a simulated machine.
-import server/scenarios { CommandResult, run_command }
+import server/scenarios { CommandResult, read_file, run_command }
 
 fn with_tool(scene: fn()) { scenarios.run(main, autostart: false, scene) }
 
@@ -77,5 +77,30 @@ test "a bad number is a mistake in the options" with scenarios {
   with_tool(() => {
     outcome = run_command("-d 32 -w 40 -c 4 {mistake}")
     expect outcome.exit_code == 2 and outcome.stdout == ""
+  })
+}
+
+test "saves the picture, and prints the same sheet" with scenarios {
+  with_tool(() => {
+    expect run_command("-d 20 -w 24 -c 6 --leads 3 --bights 4 --svg knot.svg")
+      == CommandResult { stdout: three_by_four }
+    svg = read_file("knot.svg") else panic("the picture wasn't saved")
+    expect svg.starts_with("<svg") and svg.contains("3 leads, 4 bights")
+  })
+}
+
+test "a refused design saves nothing" with scenarios {
+  with_tool(() => {
+    expect run_command("-d 32 -w 10 -c 4 --svg knot.svg").exit_code == 1
+    expect read_file("knot.svg") is none
+  })
+}
+
+test "reports a picture that can't be saved" with scenarios {
+  with_tool(() => {
+    expect run_command("-d 32 -w 40 -c 4 --svg nowhere/knot.svg") == CommandResult {
+      exit_code: 3,
+      stderr: "collar: \"nowhere/knot.svg\": no such file or folder\n",
+    }
   })
 }

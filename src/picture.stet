@@ -1,0 +1,181 @@
+// The knot as an SVG, cut just left of pin T1 and laid flat.
+//
+// All the passes that run one way have the same shape, so each shape is defined once. Every pass is
+// drawn whole, and then again in just the cells where it lies on top.
+import markup
+import ./fit { Measurements }
+import ./knot { Knot, runs_down }
+import ./sheet
+
+// The picture is scaled so that the cord is always this thick, which leaves room for the labels.
+const thickness = 26.0
+
+const side_margin = 40.0
+const top_margin = 125.0
+const bottom_margin = 105.0
+const caption_width = 480.0
+
+// A twist is drawn at about this interval, unless a step is so long that they couldn't be seen.
+const twist_gap = 11.0
+const max_twists_per_step = 100
+
+// The origin is the middle of the cord above T1. `width` and `height` are the band's.
+data Layout { knot: Knot, width: F64, height: F64 }
+
+pub fn draw(sizes: Measurements, knot: Knot) -> Text {
+  scale = thickness / F64(sizes.cord.units)
+  layout = Layout { knot, width: F64(sizes.girth()) * scale, height: F64(sizes.span()) * scale }
+  left = layout.x(-0.5)
+  middle = left + layout.width / 2.0
+  page_width = max(layout.width, caption_width) + 2.0 * side_margin
+  page_height = top_margin + layout.height + bottom_margin
+  page_left = middle - page_width / 2.0
+  svg: Html = """
+    <svg xmlns="http://www.w3.org/2000/svg"
+      viewBox="{pair(page_left, -top_margin)} {pair(page_width, page_height)}"
+      font-family="sans-serif" font-size="13" text-anchor="middle" fill="#33291f">
+    <title>{sheet.title(knot)}</title>
+    <defs>
+    <rect id="handle" x="{number(left)}" y="{-thickness}"
+      width="{number(layout.width)}" height="{number(layout.height + 2.0 * thickness)}"/>
+    <clipPath id="band"><use href="#handle"/></clipPath>
+    {layout.shape(0)}
+    {layout.shape(1)}
+    </defs>
+    <rect x="{number(page_left)}" y="{-top_margin}"
+      width="{number(page_width)}" height="{number(page_height)}" fill="#faf6ec"/>
+    <use href="#handle" fill="#4a3526"/>
+    <g id="cord" clip-path="url(#band)">
+    {layout.layer("whole")}{layout.layer("overs")}</g>
+    <g transform="translate({number(middle)})">
+    <text y="-88" font-size="22" font-weight="bold">{sheet.title(knot)}</text>
+    <text y="-66">{sheet.subtitle(sizes)}</text>
+    </g>
+    </svg>
+
+    """
+  svg.xml()
+}
+
+fn Layout.x(self, column: F64) -> F64 { column * @width / F64(2 * @knot.bights) }
+
+fn Layout.row_gap(self) -> F64 { @height / F64(@knot.leads - 1) }
+
+// The height of a pass after some steps. It's straight between its first and last crossings, and
+// levels off in a parabola to go round each pin.
+fn Layout.y(self, pass: Int, steps: F64) -> F64 {
+  steps_left = F64(@knot.leads) - steps
+  travelled = if steps < 1.0 {
+    @row_gap() * steps * steps / 2.0
+  } else if steps_left < 1.0 {
+    @height - @row_gap() * steps_left * steps_left / 2.0
+  } else {
+    @row_gap() * (steps - 0.5)
+  }
+
+  if runs_down(pass) { travelled } else { @height - travelled }
+}
+
+fn shape_name(pass: Int) -> Literal {
+  if runs_down(pass) { "down" } else { "up" }
+}
+
+// Defines the shape of the passes that run the same way as this one, starting at column 0.
+fn Layout.shape(self, pass: Int) -> Html {
+  name = shape_name(pass)
+  line = @centre_line(pass)
+
+  // The shade repeats every two steps, and is darkest where the cord dives.
+  high = F64(@first_over(pass))
+  """
+    <linearGradient id="{name}-shade" gradientUnits="userSpaceOnUse" spreadMethod="reflect"
+      x1="{@x(high)}" x2="{@x(high + 1.0)}">
+    <stop offset="0.2" stop-opacity="0"/><stop offset="1" stop-opacity="0.55"/>
+    </linearGradient>
+    <g id="{name}-whole" fill="none">
+    <path d="{line}" stroke="#21160d" stroke-width="{thickness}"/>
+    <path d="{line}" stroke-width="{thickness - 3.0}"/>
+    <path d="{line}" stroke="#fff" stroke-opacity="0.2" stroke-width="{thickness / 2.0}"/>
+    <path d="{@twists(pass)}" stroke="#21160d" stroke-opacity="0.35" stroke-width="1.3"/>
+    <path d="{line}" stroke="url(#{name}-shade)" stroke-width="{thickness}"/>
+    </g>
+    <clipPath id="{name}-cells"><path d="{@over_cells(pass)}"/></clipPath>
+    <g id="{name}-overs" clip-path="url(#{name}-cells)"><use href="#{name}-whole"/></g>
+    """
+}
+
+fn Layout.centre_line(self, pass: Int) -> Text {
+  last = F64(@knot.leads)
+  start_y = @y(pass, 0.0)
+  end_y = @y(pass, last)
+  "M{pair(0.0, start_y)} Q{pair(@x(0.5), start_y)} {pair(@x(1.0), @y(pass, 1.0))} "
+    + "L{pair(@x(last - 1.0), @y(pass, last - 1.0))} "
+    + "Q{pair(@x(last - 0.5), end_y)} {pair(@x(last), end_y)}"
+}
+
+// Slanting marks along a pass, like the lay of a rope.
+fn Layout.twists(self, pass: Int) -> Text {
+  per_step = (@x(1.0).hypot(@row_gap()) / twist_gap).to_int_clamped(1, max_twists_per_step)
+  slant = 55.0.to_radians()
+  reach = (thickness / 2.0 - 1.5) / slant.sin()
+  var path = ""
+  for mark in 0..per_step * @knot.leads {
+    steps = (F64(mark) + 0.5) / F64(per_step)
+    (x, y) = (@x(steps), @y(pass, steps))
+    angle = (@y(pass, steps + 0.001) - y).atan2(@x(0.001)) + slant
+    (dx, dy) = (reach * angle.cos(), reach * angle.sin())
+    path.add("M{pair(x - dx, y - dy)} L{pair(x + dx, y + dy)} ")
+  }
+
+  path
+}
+
+// A diamond round each crossing where the pass is on top. The diamonds of all the crossings tile
+// the band, so each holds the whole of its own overlap and none of another's, at any slant.
+fn Layout.over_cells(self, pass: Int) -> Text {
+  var path = ""
+  for step in 1..@knot.leads {
+    if @knot.side(pass, step) == :under { continue }
+    (x, y) = (@x(F64(step)), @y(pass, F64(step)))
+    path.add("M{pair(x - @x(1.0), y)} L{pair(x, y - @row_gap())} ")
+    path.add("L{pair(x + @x(1.0), y)} L{pair(x, y + @row_gap())} Z")
+  }
+
+  path
+}
+
+fn Layout.first_over(self, pass: Int) -> Int {
+  if @knot.side(pass, 1) == :over { 1 } else { 2 }
+}
+
+// Places one part of every pass. A pass that runs off the right is placed again one turn to the
+// left.
+fn Layout.layer(self, part_name: Literal) -> List<Html> {
+  columns = 2 * @knot.bights
+  var placed = List<Html>()
+  for pass in 0..@knot.passes() {
+    var column = @knot.point(pass, 0).column
+    if column == 0 { column = columns }  // The side of the first pass may show beyond the cut.
+    while column + @knot.leads >= -1 {
+      placed.push("""
+        <use href="#{shape_name(pass)}-{part_name}" x="{number(@x(F64(column)))}" stroke="{@colour(pass)}"/>
+
+        """)
+      column -= columns
+    }
+  }
+
+  placed
+}
+
+// The cord fades from straw at its start, through sea green, to blue at its end.
+fn Layout.colour(self, pass: Int) -> Text {
+  along = F64(pass) / F64(@knot.passes() - 1)
+  "rgb({blend(250.0, 70.0, along)},{blend(210.0, 165.0, along)},{blend(130.0, 205.0, along)})"
+}
+
+fn blend(from: F64, to: F64, share: F64) -> F64 { (from + (to - from) * share).round() }
+
+fn number(value: F64) -> Text { value.to_fixed(2).without_trailing_zeros() }
+
+fn pair(x: F64, y: F64) -> Text { "{number(x)} {number(y)}" }
