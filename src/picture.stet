@@ -10,6 +10,7 @@ import ./sheet
 // The picture is scaled so that the cord is always this thick, which leaves room for the labels.
 const thickness = 26.0
 
+const pin_radius = 4.0
 const side_margin = 40.0
 const top_margin = 125.0
 const bottom_margin = 105.0
@@ -47,9 +48,15 @@ pub fn draw(sizes: Measurements, knot: Knot) -> Text {
     <use href="#handle" fill="#4a3526"/>
     <g id="cord" clip-path="url(#band)">
     {layout.layer("whole")}{layout.layer("overs")}</g>
+    <g id="pins">
+    {List.filled_by(knot.passes(), pass => layout.start_pin(pass))}</g>
+    <g id="numbers" font-size="11" font-weight="bold">
+    {List.filled_by(knot.passes(), pass => layout.pass_number(pass))}</g>
     <g transform="translate({number(middle)})">
     <text y="-88" font-size="22" font-weight="bold">{sheet.title(knot)}</text>
     <text y="-66">{sheet.subtitle(sizes)}</text>
+    <text y="{number(layout.height + 72.0)}">Start at T1 and work to the right. Each pass is numbered near its start.</text>
+    <text y="{number(layout.height + 90.0)}">The right edge joins the left.</text>
     </g>
     </svg>
 
@@ -166,6 +173,35 @@ fn Layout.layer(self, part_name: Literal) -> List<Html> {
   }
 
   placed
+}
+
+// The pin inside the bight where a pass starts, with its name in the margin.
+fn Layout.start_pin(self, pass: Int) -> Html {
+  pin = @knot.start_pin(pass)
+  x = number(@x(F64(@knot.point(pass, 0).column)))
+  inset = thickness / 2.0 + pin_radius
+  (pin_y, name_y) = match pin.edge {
+    :top => (inset, -thickness - 8.0)
+    :bottom => (@height - inset, @height + thickness + 17.0)
+  }
+
+  """
+    <circle cx="{x}" cy="{number(pin_y)}" r="{pin_radius}" fill="#d9412b" stroke="#faf6ec"/>
+    <text x="{x}" y="{number(name_y)}">{sheet.pin_name(pin)}</text>
+
+    """
+}
+
+// A pass's number goes on the first crossing where it's on top.
+fn Layout.pass_number(self, pass: Int) -> Html {
+  step = @first_over(pass)
+  x = number(@x(F64(@knot.point(pass, step).column)))
+  y = @y(pass, F64(step))
+  """
+    <circle cx="{x}" cy="{number(y)}" r="10" fill="#faf6ec" fill-opacity="0.9"/>
+    <text x="{x}" y="{number(y)}" dy="4">{pass + 1}</text>
+
+    """
 }
 
 // The cord fades from straw at its start, through sea green, to blue at its end.

@@ -48,6 +48,10 @@ class Picture:
         centres = [(top[0] + xs[0], left[1]) for left, top in zip(corners[::4], corners[1::4])]
         return any(self.is_same_place(centre, place) for centre in centres)
 
+    def label(self, group, text):
+        [node] = [node for node in self.by_id[group] if node.text == text]
+        return float(node.get("x")), float(node.get("y"))
+
     def shows_all_of(self, index):
         line, xs = self.line(index), self.passes[index][1]
         return (
@@ -70,6 +74,12 @@ def check(options):
         where = f"{options}: {start_pin} to {end_pin}"
         assert picture.shows_all_of(index), where
         assert picture.is_same_place(picture.line(index - 1)[-1], picture.line(index)[0]), where
+
+        start = picture.line(index)[0]
+        pin_x, pin_y = picture.label("pins", start_pin)
+        assert picture.is_same_place((pin_x, start[1]), start), where
+        assert (pin_y < 0) == (start[1] == 0) == start_pin.startswith("T"), where
+        assert picture.is_on_top(index, picture.label("numbers", str(index + 1))), where
 
         drawn = []
         for place in picture.crossings(index, leads):
