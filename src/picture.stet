@@ -91,13 +91,9 @@ fn shape_name(pass: Int) -> Literal {
 fn Layout.shape(self, pass: Int) -> Html {
   name = shape_name(pass)
   line = @centre_line(pass)
-
-  // The shade repeats every two steps, and is darkest where the cord dives.
-  high = F64(@first_over(pass))
   """
-    <linearGradient id="{name}-shade" gradientUnits="userSpaceOnUse" spreadMethod="reflect"
-      x1="{@x(high)}" x2="{@x(high + 1.0)}">
-    <stop offset="0.2" stop-opacity="0"/><stop offset="1" stop-opacity="0.55"/>
+    <linearGradient id="{name}-shade" gradientUnits="userSpaceOnUse" x2="{@x(F64(@knot.leads))}">
+    {List.filled_by(@knot.leads + 1, step => @shade(pass, step))}
     </linearGradient>
     <g id="{name}-whole" fill="none">
     <path d="{line}" stroke="#21160d" stroke-width="{thickness}"/>
@@ -108,6 +104,15 @@ fn Layout.shape(self, pass: Int) -> Html {
     </g>
     <clipPath id="{name}-cells"><path d="{@over_cells(pass)}"/></clipPath>
     <g id="{name}-overs" clip-path="url(#{name}-cells)"><use href="#{name}-whole"/></g>
+    """
+}
+
+// The cord darkens where it dives. Both passes at a pin have the same shade, so no joint shows.
+fn Layout.shade(self, pass: Int, step: Int) -> Html {
+  is_at_pin = step == 0 or step == @knot.leads
+  darkness = if is_at_pin { 0.05 } else if @knot.side(pass, step) == :over { 0.0 } else { 0.5 }
+  """
+    <stop offset="{F64(step) / F64(@knot.leads)}" stop-opacity="{darkness}"/>
     """
 }
 
