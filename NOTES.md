@@ -16,3 +16,17 @@
 4. Each crossing is in the instructions exactly once.
 5. I'm never given a design that's too tight for my cord, and never turned away if one would fit.
 6. The picture shows the knot that the instructions tie.
+
+## Other rules
+- A knot has at least 3 leads, since a braid needs three strands, and at least 2 bights.
+- Of two knots with equally many crossings, the one with fewer leads is chosen.
+- A length is from 0.001 to 100,000 mm, with at most three decimal places, so that the test for room
+  is exact. Nothing else limits a knot's size: the sheet grows with its crossings, and the picture,
+  which is built in memory, with its leads plus its bights.
+- The band's width is measured to the outside of the cord. Room round the handle is measured along
+  the middle of a cord that lies on it.
+- No design is refused for being too loose.
+- In the finished knot, the first pass is on top at its first crossing.
+- The picture is saved only with `--svg`, and replaces any file of that name. It's in proportion,
+  but isn't a full-size template. If the design is refused, nothing is saved, and if the picture
+  can't be saved, no instructions are printed.
