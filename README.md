@@ -45,4 +45,5 @@ options, and 3 if it can't write its output.
 - That the spacing formula measures the gap between strands. It's compared with trigonometry.
 - The distances between pins, the estimate of the cord's length, the options and the exit codes.
 
-Overflow is checked at run time. Nothing has been tried with real rope: see NOTES.md.
+The proofs cover runs that finish: overflow is checked at run time, and that the command doesn't
+crash is only tested. Nothing has been tried with real rope: see NOTES.md.

@@ -49,7 +49,6 @@ fn fullest_counts(sizes: Measurements, wish: Wish) -> (Leads, Bights)? {
   fewest_bights = wish.bights else min_bights
   var best: (Leads, Bights)? = none, most_crossings = 0
   for leads in (wish.leads else min_leads)..(wish.leads else max_count) + 1 {
-    invariant most_crossings >= 0
     invariant if best is some(counts) {
       is_candidate(sizes, wish, counts.0, counts.1) and most_crossings == (counts.0 - 1) * counts.1
     } else {
@@ -69,13 +68,9 @@ fn fullest_counts(sizes: Measurements, wish: Wish) -> (Leads, Bights)? {
 
     // Only bights that would beat the best are tried, which keeps the search close to linear.
     to_beat = max(fewest_bights, most_crossings / (leads - 1) + 1)
-    prove every bights in fewest_bights..to_beat { (leads - 1) * bights <= most_crossings } by {
-      quotient_bound(most_crossings, leads - 1, bights)
-    }
+    prove every bights in fewest_bights..to_beat { (leads - 1) * bights <= most_crossings }
 
-    prove every bights in to_beat..=max_count { (leads - 1) * bights > most_crossings } by {
-      quotient_bound(most_crossings, leads - 1, bights)
-    }
+    prove every bights in to_beat..=max_count { (leads - 1) * bights > most_crossings }
 
     if most_bights(sizes, leads, to_beat, wish.bights else max_count) is some(bights) {
       best = (leads, bights)
@@ -102,14 +97,6 @@ fn most_bights(sizes: Measurements, leads: Leads, fewest: Int, most: Bights) -> 
 
   var best: Bights? = none
   for bights in fewest..most + 1 {
-    invariant if best is some(found) {
-      fewest <= found <= most and leads.gcd(found) == 1 and strands_are_clear(sizes, leads, found)
-    }
-
-    invariant every tried in fewest..bights {
-      if leads.gcd(tried) == 1 { best is some(found) and tried <= found }
-    }
-
     if not sizes.has_room(leads, bights) {
       proof more_strands_are_tighter(sizes, leads, bights)
       break

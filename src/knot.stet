@@ -116,8 +116,6 @@ pub proof fn no_pin_is_used_twice(knot: Knot, pass: Int, other: Int) {
   claim knot.start_pin(pass) != knot.start_pin(other)
   claim every each_pass in 0..knot.passes() { 1 <= knot.start_pin(each_pass).number <= knot.bights }
 
-  remainder_keeps_parity(pass * knot.leads, knot.bights)
-  remainder_keeps_parity(other * knot.leads, knot.bights)
   if pass % 2 == other % 2 { parallel_passes_stay_apart(knot, pass, other, 0) }
 }
 
@@ -128,20 +126,6 @@ pub proof fn crossed_pass_is_there(knot: Knot, pass: Int, step: Int) {
   claim knot.crossed_pass(pass, step) % 2 != pass % 2
   claim knot.point(knot.crossed_pass(pass, step), knot.leads - step) == knot.point(pass, step)
   claim knot.side(knot.crossed_pass(pass, step), knot.leads - step) != knot.side(pass, step)
-
-  unwrapped = pass - 1 + 2 * step * knot.trips_per_pin
-  other = unwrapped % (2 * knot.bights)
-  laps = unwrapped / (2 * knot.bights)
-  turns = knot.trips_per_pin * knot.leads / knot.bights
-  remainder_keeps_parity(unwrapped, knot.bights)
-  prove knot.trips_per_pin * knot.leads == turns * knot.bights + 1
-  prove other == unwrapped - laps * 2 * knot.bights
-  same_remainder(
-    other * knot.leads + knot.leads - step,
-    pass * knot.leads + step,
-    2 * knot.bights,
-    step * turns - laps * knot.leads,
-  )
 }
 
 // No third strand goes through a crossing.

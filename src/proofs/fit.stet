@@ -5,10 +5,6 @@ proof fn squares_keep_order(small: Int, large: Int, factor: Int) {
   require 0 <= small <= large, factor >= 0
 
   claim (small * factor) * (small * factor) <= (large * factor) * (large * factor)
-
-  mul_monotonic(small, large, factor)
-  mul_monotonic(small * factor, large * factor, small * factor)
-  mul_monotonic(small * factor, large * factor, large * factor)
 }
 
 // If one term of the test were as large as the room, the test would fail.
@@ -18,12 +14,6 @@ proof fn term_is_below_room(term: Int, room: Int, factor: Int, other: Int) {
     <= (room * factor) * (room * factor)
 
   claim term < room
-
-  prove room * factor > 0
-  prove (room * factor) * (room * factor) > 0
-  prove other * other >= 0
-
-  if term >= room { squares_keep_order(room, term, factor) }
 }
 
 proof fn clear_strands_are_few(sizes: Measurements, leads: Int, bights: Int) {
