@@ -11,11 +11,22 @@ pub data Measurements { diameter: Length, width: Length, cord: Length }
 // Once round the handle, in micrometres, along the middle of a cord that lies on it. That's where
 // the weave is most crowded. It's rounded down, so that it never overstates the room.
 pub fn Measurements.girth(self) -> Int {
+  // It's never more than the true circle, and is short by less than 2 micrometres. The two long
+  // numbers lie on either side of π.
+  spec across = @diameter.units + @cord.units
+  claim result * 1_000_000_000_000 <= across * 3_141_592_653_589
+  claim (result + 2) * 1_000_000_000_000 > across * 3_141_592_653_590
+
   (@diameter.units + @cord.units) * 3_141_592_653 / 1_000_000_000
 }
 
 // From the middle of the cord at one edge to its middle at the other, in micrometres.
-pub fn Measurements.span(self) -> Int { @width.units - @cord.units }
+pub fn Measurements.span(self) -> Int {
+  // With half a cord beyond each end, it makes up the band's width.
+  claim result + @cord.units == @width.units
+
+  @width.units - @cord.units
+}
 
 // Parallel strands repeat every `girth / bights` round the band, and every `2 * span / (leads - 1)`
 // across it. If those are p and q, the strands are pq / √(p² + q²) apart. A plain weave of round
@@ -33,6 +44,9 @@ pub fn Measurements.has_room(self, leads: Leads, bights: Bights) -> Bool {
   // Whatever the formula says, neighbouring bights never overlap, and nor do the two edges.
   claim if result { bights * @cord.units < @girth() }
   claim if result { 2 * @cord.units < @width.units }
+
+  // Nor do the strands that lie side by side across the band.
+  claim if result { (leads - 1) * @cord.units < 2 * (@width.units - @cord.units) }
 
   proof clear_strands_are_few(self, leads, bights)
   cord_along = @cord.units * bights

@@ -1,4 +1,5 @@
 import math { pi }
+import ./knot { max_count, min_bights, min_leads }
 
 const tiller = Measurements { diameter: 32, width: 40, cord: 4 }
 
@@ -15,4 +16,72 @@ test "agrees with the gap between strands, found by trigonometry" {
   pitch = pi * 36.0 / F64(bights)
   slope = (36.0 / F64(leads - 1)).atan2(pitch / 2.0)
   expect tiller.has_room(leads, bights) == (pitch * slope.sin() >= 4.0 * 3.0.sqrt())
+}
+
+// The distance between parallel strands in thicknesses, if the way round the handle were
+// `shortfall` micrometres less than it is. This mustn't use `girth` or `span`, since it checks
+// them.
+fn gap(sizes: Measurements, leads: Int, bights: Int, shortfall: F64 = 0.0) -> F64 {
+  cord = F64(sizes.cord.units)
+  radius = F64(sizes.diameter.units) / 2.0 + cord / 2.0
+  pitch = (2.0 * pi * radius - shortfall) / F64(bights)
+  row_gap = (F64(sizes.width.units) - cord) / F64(leads - 1)
+  pitch * row_gap.atan2(pitch / 2.0).sin() / cord
+}
+
+const float_error = 1e-12
+
+// Returns what `has_room` does, once trigonometry has agreed with it.
+fn checked_room(sizes: Measurements, leads: Leads, bights: Bights) -> Bool {
+  has_room = sizes.has_room(leads, bights)
+  if has_room {
+    expect gap(sizes, leads, bights) > 3.0.sqrt() - float_error
+  } else {
+    expect gap(sizes, leads, bights, shortfall: 2.0) < 3.0.sqrt() + float_error
+  }
+
+  has_room
+}
+
+// A wrong formula may only show at the limit, so this closes in on the last count that fits and the
+// first that doesn't.
+fn close_in(fewest: Int, fits: fn(Int) -> Bool) {
+  var low = fewest, high = max_count
+  while low <= high {
+    middle = (low + high) / 2
+    if fits(middle) { low = middle + 1 } else { high = middle - 1 }
+  }
+}
+
+fn check_limits(sizes: Measurements, leads: Leads, bights: Bights) {
+  close_in(min_bights, count => checked_room(sizes, leads, count))
+  close_in(min_leads, count => checked_room(sizes, count, bights))
+}
+
+test "runs out of room where trigonometry does, from thread on a needle to rope on a mast" {
+  sizes = Measurements {
+    diameter: each(0.8, 7, 32, 101.6, 600),
+    width: each(2, 12.7, 40, 900),
+    cord: each(0.05, 0.9, 2.5, 3.999, 4, 6.35, 24),
+  }
+
+  for count in [3, 4, 9, 50, 700] { check_limits(sizes, count, count - 1) }
+}
+
+test "runs out of room where trigonometry does, at the ends of the ranges" {
+  sizes = Measurements {
+    diameter: each(0.001, 100_000),
+    width: each(0.001, 0.003, 100_000),
+    cord: each(0.001, 30_000, 100_000),
+  }
+
+  check_limits(sizes, each(min_leads, max_count), each(min_bights, max_count))
+}
+
+test "runs out of room where trigonometry does, at any size" (
+  sizes: Measurements,
+  leads: Leads,
+  bights: Bights,
+) {
+  check_limits(sizes, leads, bights)
 }
