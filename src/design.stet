@@ -23,9 +23,26 @@ pub fn choose(sizes: Measurements, wish: Wish) -> Knot {
   claim every leads: Int {
     every bights: Int {
       if is_candidate(sizes, wish, leads, bights) {
-        succeeds and (leads - 1) * bights <= result.crossings()
+        succeeds and (leads - 1) * bights <= (result.leads - 1) * result.bights
       }
     }
+  }
+
+  // Nothing that would fit is just as full with fewer leads.
+  claim every leads: Int {
+    every bights: Int {
+      if succeeds and is_candidate(sizes, wish, leads, bights) and leads < result.leads {
+        (leads - 1) * bights < (result.leads - 1) * result.bights
+      }
+    }
+  }
+
+  // Counts that share a factor are refused for that, even if they're too tight as well, since no
+  // thinner cord would help. Any other refusal is for tightness.
+  claim if wish.leads is some(leads) and wish.bights is some(bights) and leads.gcd(bights) != 1 {
+    fails Refusal.needs_cords(cords) and cords == leads.gcd(bights)
+  } else {
+    succeeds or fails Refusal.too_tight
   }
 
   if wish.leads is some(leads) and wish.bights is some(bights) and leads.gcd(bights) > 1 {
@@ -41,7 +58,9 @@ fn fullest_counts(sizes: Measurements, wish: Wish) -> (Leads, Bights)? {
   claim every leads: Int {
     every bights: Int {
       if is_candidate(sizes, wish, leads, bights) {
-        result is some(counts) and (leads - 1) * bights <= (counts.0 - 1) * counts.1
+        result is some(counts)
+          and (leads - 1) * bights <= (counts.0 - 1) * counts.1
+          and (leads >= counts.0 or (leads - 1) * bights < (counts.0 - 1) * counts.1)
       }
     }
   }
@@ -58,6 +77,14 @@ fn fullest_counts(sizes: Measurements, wish: Wish) -> (Leads, Bights)? {
     invariant every tried in min_leads..leads {
       every bights: Int {
         if is_candidate(sizes, wish, tried, bights) { (tried - 1) * bights <= most_crossings }
+      }
+    }
+
+    invariant if best is some(counts) {
+      every tried in min_leads..counts.0 {
+        every bights: Int {
+          if is_candidate(sizes, wish, tried, bights) { (tried - 1) * bights < most_crossings }
+        }
       }
     }
 

@@ -15,6 +15,24 @@ expect counts(tiller, Wish { leads: 20 }) fails :too_tight
 expect counts(Measurements { ..tiller, width: 10 }) fails :too_tight
 expect counts(Measurements { ..tiller, cord: 50 }) fails :too_tight
 
+test "a tie goes to the knot with fewer leads" {
+  sizes = Measurements { diameter: 20, width: 32, cord: 4 }
+  expect choose(sizes, Wish { leads: 7, bights: 6 }).crossings() == 36
+  expect choose(sizes, Wish { leads: 5, bights: 9 }).crossings() == 36
+  expect counts(sizes) == (5, 9)
+}
+
+test "counts that share a factor are refused for that, even if they're too tight as well" {
+  expect not tiller.has_room(24, 36)
+  expect counts(tiller, Wish { leads: 24, bights: 36 }) fails :needs_cords(12)
+}
+
+test "one count is too tight if it only has room beside those that share a factor with it" {
+  sizes = Measurements { diameter: 2, width: 40, cord: 4 }
+  expect sizes.has_room(4, 2)
+  expect counts(sizes, Wish { leads: 4 }) fails :too_tight
+}
+
 test "matches a search of every pair of counts" {
   sizes = Measurements {
     diameter: each(0.5, 8, 19, 32, 45.5),
@@ -22,16 +40,26 @@ test "matches a search of every pair of counts" {
     cord: each(3, 4, 6.35),
   }
 
+  compare_with_search(sizes, Wish {})
+  for count in 3..=7 {
+    compare_with_search(sizes, Wish { leads: count })
+    compare_with_search(sizes, Wish { bights: count - 1 })
+    compare_with_search(sizes, Wish { leads: count, bights: count - 1 })
+  }
+}
+
+fn compare_with_search(sizes: Measurements, wish: Wish) {
   var fitting = List<(Int, Int)>()
   for leads in 3..50 {
     for bights in 2..50 {
+      if leads != (wish.leads else leads) or bights != (wish.bights else bights) { continue }
       if leads.gcd(bights) == 1 and sizes.has_room(leads, bights) { fitting.push((leads, bights)) }
     }
   }
 
   if fitting.min_by(((leads, bights)) => (-(leads - 1) * bights, leads)) is some(fullest) {
-    expect counts(sizes) == fullest
+    expect counts(sizes, wish) == fullest
   } else {
-    expect counts(sizes) fails :too_tight
+    expect counts(sizes, wish) fails :too_tight
   }
 }
