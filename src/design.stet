@@ -17,6 +17,10 @@ pub spec fn is_candidate(sizes: Measurements, wish: Wish, leads: Int, bights: In
 // Returns the single-cord knot with the most crossings that has room, since that covers the handle
 // best. A tie goes to the one with fewer leads.
 pub fn choose(sizes: Measurements, wish: Wish) -> Knot {
+  // A crash or a hang would turn the sailor away too.
+  claim never panics
+  claim terminates
+
   claim if succeeds { is_candidate(sizes, wish, result.leads, result.bights) }
 
   // It only refuses if nothing would fit, and nothing that would fit is fuller than its answer.

@@ -1,7 +1,7 @@
 // The sailor's measurements, and whether a weave has room in them.
 part proofs/fit
 
-import ./knot { Bights, Leads }
+import ./knot { Bights, Leads, max_count }
 
 // Millimetres. The limit of 100 metres keeps the exact test in `has_room` within an i128.
 pub type Length = Decimal(3) where 0 < it <= 100_000, "must be above 0 and at most 100000 mm"
@@ -39,6 +39,7 @@ pub spec fn strands_are_clear(sizes: Measurements, leads: Int, bights: Int) -> B
 }
 
 pub fn Measurements.has_room(self, leads: Leads, bights: Bights) -> Bool {
+  claim never panics
   claim result == strands_are_clear(self, leads, bights)
 
   // Whatever the formula says, neighbouring bights never overlap, and nor do the two edges.
@@ -56,6 +57,7 @@ pub fn Measurements.has_room(self, leads: Leads, bights: Bights) -> Bool {
   along = i128(cord_along * 2 * @span())
   across = i128(cord_across * @girth())
   room = i128(@girth() * 2 * @span())
+  prove 0 <= along <= room and 0 <= across <= room and room < 1 << 57
   3 * (along * along + across * across) <= room * room
 }
 
@@ -74,4 +76,13 @@ pub proof fn fewer_strands_are_clear(
 
   squares_keep_order(bights, more_bights, sizes.cord.units * 2 * sizes.span())
   squares_keep_order(leads - 1, more_leads - 1, sizes.cord.units * sizes.girth())
+}
+
+// The limit on the counts is beyond any weave that has room, so it never rules one out.
+pub proof fn clear_counts_are_in_range(sizes: Measurements, leads: Int, bights: Int) {
+  require strands_are_clear(sizes, leads, bights)
+
+  claim leads <= max_count and bights <= max_count
+
+  clear_strands_are_few(sizes, leads, bights)
 }

@@ -1,5 +1,5 @@
 import math { pi }
-import ./knot { max_count, min_bights, min_leads }
+import ./knot { min_bights, min_leads }
 
 const tiller = Measurements { diameter: 32, width: 40, cord: 4 }
 

@@ -33,11 +33,15 @@ pub data Pin { edge: Edge, number: Int }
 
 // Returns none if the counts have a common factor, since that knot would take several cords.
 pub fn Knot.of(leads: Leads, bights: Bights) -> Knot? {
+  claim never panics
   claim (result is none) == (leads.gcd(bights) != 1)
   claim if result is some(knot) { knot.leads == leads and knot.bights == bights }
 
   if leads.gcd(bights) != 1 { return none }
+  proof cord_reaches_next_pin(leads, bights)
   for trips_per_pin in 1..bights {
+    invariant trips_per_pin <= trips_to_next_pin(leads, bights)
+
     if trips_per_pin * leads % bights == 1 { return Knot { leads, bights, trips_per_pin } }
   }
 
