@@ -97,6 +97,25 @@ pub fn Knot.crossed_pass(self, pass: Int, step: Int) -> Int {
   (pass - 1 + 2 * step * @trips_per_pin) % @passes()
 }
 
+// The cord starts at T1, and is on top at its first crossing.
+pub proof fn starts_on_top(knot: Knot) {
+  claim knot.start_pin(0) == Pin { edge: :top, number: 1 } and knot.side(0, 1) == :over
+}
+
+// The other claims rely on `point` for where the cord lies. It never jumps: each step goes one
+// column round the handle and one row across, from one edge to the other.
+pub proof fn pass_is_unbroken(knot: Knot, pass: Int) {
+  require 0 <= pass < knot.passes()
+
+  claim knot.start_pin(pass).edge != knot.end_pin(pass).edge
+  claim every step in 0..knot.leads {
+    here = knot.point(pass, step)
+    next = knot.point(pass, step + 1)
+    next.column == (here.column + 1) % (2 * knot.bights)
+      and next.row == here.row + if knot.start_pin(pass).edge == :top { 1 } else { -1 }
+  }
+}
+
 // Each pass begins where the one before it ended, and the last ends where the first began.
 pub proof fn closes_into_a_ring(knot: Knot, pass: Int) {
   require 0 <= pass < knot.passes()
@@ -117,6 +136,7 @@ pub proof fn alternates(knot: Knot, pass: Int) {
 pub proof fn no_pin_is_used_twice(knot: Knot, pass: Int, other: Int) {
   require 0 <= pass < other < knot.passes()
 
+  claim knot.passes() == 2 * knot.bights
   claim knot.start_pin(pass) != knot.start_pin(other)
   claim every each_pass in 0..knot.passes() { 1 <= knot.start_pin(each_pass).number <= knot.bights }
 

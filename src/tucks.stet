@@ -10,6 +10,8 @@ pub data Run { side: Side, strands: Int }
 pub fn of_pass(knot: Knot, pass: Int) -> List<Tuck> {
   require 0 <= pass < knot.passes()
 
+  claim never panics
+
   // A tuck only crosses cord that's already laid, and does so as the finished knot needs.
   claim every tuck in result {
     0 < tuck.step < knot.leads
@@ -54,6 +56,24 @@ pub proof fn each_crossing_is_tucked_once(
   only_two_passes_meet(knot, later, later_step, earlier, earlier_step)
 }
 
+pub spec fn spelled_out(run: Run) -> List<Side> { range_list(0, run.strands).map(_ => run.side) }
+
 pub fn runs(tucks: [Tuck]) -> List<Run> {
-  tucks.chunks_by(tuck => tuck.side).map(alike => Run { side: alike[0].side, strands: alike.size })
+  // Spelled out a strand at a time, the runs are the tucks.
+  claim result.flat_map(run => spelled_out(run)) == tucks.map(tuck => tuck.side)
+
+  groups = tucks.chunks_by(tuck => tuck.side)
+  found = groups.map(alike => Run { side: alike[0].side, strands: alike.size })
+  prove every alike in groups {
+    spelled_out(Run { side: alike[0].side, strands: alike.size }) == alike.map(tuck => tuck.side)
+  }
+
+  proof flat_map_same(found, run => spelled_out(run), groups, alike => alike.map(tuck => tuck.side))
+  proof grouping_keeps_sides(tucks)
+  found
+}
+
+proof fn grouping_keeps_sides(tucks: [Tuck]) {
+  claim tucks.chunks_by(tuck => tuck.side).flat_map(alike => alike.map(tuck => tuck.side))
+    == tucks.map(tuck => tuck.side)
 }
