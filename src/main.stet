@@ -34,12 +34,32 @@ fn explain(refusal: Refusal, wish: Wish) -> Text {
 }
 
 fn write_design(sizes: Measurements, knot: Knot, svg: Path?) {
+  // If the picture can't be saved, no instructions are printed.
+  claim before sheet.write(_, _, _) { svg is none or io.save_or_print returned _ }
+
   if svg is some(path) {
     io.save_or_print(path, add => add(picture.draw(sizes, knot)))
   }
 
   io.with_stdout(add => sheet.write(sizes, knot, line => add("{line}\n")))
 }
+
+// The knot is chosen for the measurements and counts that the sailor gave.
+claim before design.choose(sizes, wish) {
+  any cli.read<Options>(_) returned options {
+    (sizes.diameter, sizes.width, sizes.cord) == (options.diameter, options.width, options.cord)
+      and (wish.leads, wish.bights) == (options.leads, options.bights)
+  }
+}
+
+// The picture and the sheet are both given that one knot.
+claim before design.choose(_, _) { not design.choose called }
+claim before picture.draw(sizes, knot) { design.choose(sizes) returned knot }
+claim before sheet.write(sizes, knot, _) { design.choose(sizes) returned knot }
+
+// If the design is refused, nothing is saved.
+claim before io.save_or_print(_, _) { design.choose returned _ }
+claim never uses files except [io.save_or_print]
 
 fn main() -> u8 {
   options = cli.read<Options>("collar") catch e { return cli.report(e) }

@@ -1,5 +1,5 @@
 // These tests run the real main on a simulated machine.
-import server/scenarios { CommandResult, read_file, run_command }
+import server/scenarios { CommandResult, read_file, run_command, write_file }
 
 fn with_tool(scene: fn()) { scenarios.run(main, autostart: false, scene) }
 
@@ -55,6 +55,11 @@ test "refuses a knot that's too tight, or needs several cords" with scenarios {
       == refused("too tight: no braid of this cord fits. Try a thinner cord or a wider band")
     expect run_command("-d 32 -w 40 -c 4 --leads 9 --bights 11")
       == refused("too tight for this cord. Try other leads or bights, or a thinner cord")
+    for count in ["--leads 20", "--bights 20"] {
+      expect run_command("-d 32 -w 40 -c 4 {count}")
+        == refused("too tight for this cord. Try other leads or bights, or a thinner cord")
+    }
+
     expect run_command("-d 32 -w 40 -c 4 --leads 6 --bights 9")
       == refused("the leads and bights share a factor of 3, so that knot takes 3 cords, not one")
   })
@@ -93,6 +98,16 @@ test "a refused design saves nothing" with scenarios {
   with_tool(() => {
     expect run_command("-d 32 -w 10 -c 4 --svg knot.svg").exit_code == 1
     expect read_file("knot.svg") is none
+  })
+}
+
+test "an old picture outlives a refused design, and is replaced by one that fits" with scenarios {
+  with_tool(() => {
+    write_file("knot.svg", "last year's")
+    expect run_command("-d 32 -w 10 -c 4 --svg knot.svg").exit_code == 1
+    expect read_file("knot.svg") == "last year's"
+    expect run_command("-d 32 -w 40 -c 4 --svg knot.svg").exit_code == 0
+    expect read_file("knot.svg") is some(svg) and svg.starts_with("<svg")
   })
 }
 

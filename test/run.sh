@@ -27,6 +27,11 @@ expect_text err 'too tight'
 expect_exit 2 "$PROGRAM" --diameter 32 --width 40
 expect_text err '--cord'
 
+if [ -w /dev/full ]; then
+  expect_exit 3 sh -c '"$PROGRAM" -d 32 -w 40 -c 4 > /dev/full'
+  expect_text err 'standard output'
+fi
+
 expect_exit 0 "$PROGRAM" --help
 expect_text out usage
 
