@@ -25,6 +25,9 @@
   which is built in memory, with its leads plus its bights.
 - The band's width is measured to the outside of the cord. Room round the handle is measured along
   the middle of a cord that lies on it.
+- The length to cut is a tenth more than straight passes would take in a weave two cords deep, plus
+  a tail of 30 thicknesses at each end, rounded up to 0.1 m. The curves round the pins can use about
+  half of that tenth.
 - No design is refused for being too loose.
 - In the finished knot, the first pass is on top at its first crossing.
 - The picture is saved only with `--svg`, and replaces any file of that name. It's in proportion,

@@ -18,6 +18,106 @@ test "the cord is long enough to circle the handle once for each lead" {
   expect cut_length(tiller, knot) > F64(knot.leads) * pi * 44.0
 }
 
+// Reads the number that comes after some words on the sheet.
+fn figure(text: Str, words: Str) -> F64 {
+  (_, some(rest)) = text.cut_text(words) else panic("the sheet doesn't have those words")
+  rest.words().first()?.to_float() else panic("no number follows those words")
+}
+
+data Sample { sizes: Measurements, knot: Knot, diameter: F64, width: F64, cord: F64 }
+
+// Designs that fit, from thread to a hawser, with their sizes in millimetres. Only the long ones
+// would show a shortfall that rounding up hides in the rest.
+fn samples() -> List<Sample> {
+  handles = [
+    Measurements { diameter: 3, width: 9.5, cord: 0.4 },
+    Measurements { diameter: 20, width: 24, cord: 6 },
+    tiller,
+    Measurements { diameter: 12.7, width: 600, cord: 2.5 },
+    Measurements { diameter: 450, width: 30, cord: 8 },
+    Measurements { diameter: 600, width: 500, cord: 12 },
+    Measurements { diameter: 100, width: 600, cord: 100 },
+  ]
+
+  var found = List<Sample>()
+  for sizes in handles {
+    diameter = F64(sizes.diameter.units) / 1000.0
+    width = F64(sizes.width.units) / 1000.0
+    cord = F64(sizes.cord.units) / 1000.0
+    for leads in [3, 4, 9, 40] {
+      for bights in [2, 3, 4, 10, 41] {
+        if Knot.of(leads, bights) is some(knot) and sizes.has_room(leads, bights) {
+          found.push(Sample { sizes, knot, diameter, width, cord })
+        }
+      }
+    }
+
+    expect found.last()?.sizes == sizes
+  }
+
+  found
+}
+
+fn Sample.figure_after(self, words: Str) -> F64 { figure(preface(@sizes, @knot), words) }
+
+// What's left of the length to cut, in millimetres, once each end has a tail of 30 thicknesses.
+fn Sample.cord_to_weave(self) -> F64 { @figure_after("Cut about") * 1000.0 - 60.0 * @cord }
+
+// Where the middle of the cord is in space, some steps into the first pass. Unlike the estimate,
+// it curves round each pin, and rises and dives in a smooth wave.
+fn Sample.place(self, steps: F64) -> (F64, F64, F64) {
+  last = F64(@knot.leads)
+  (rows, dives) = if steps < 1.0 {
+    (steps * steps / 2.0, (steps - 1.0) / 2.0)
+  } else if steps > last - 1.0 {
+    (last - 1.0 - (last - steps).powi(2) / 2.0, (last + steps - 3.0) / 2.0)
+  } else {
+    (steps - 0.5, steps - 1.0)
+  }
+
+  radius = @diameter / 2.0 + @cord + (pi * dives).cos() * @cord / 2.0
+  angle = pi * steps / F64(@knot.bights)
+  (radius * angle.cos(), radius * angle.sin(), rows * (@width - @cord) / (last - 1.0))
+}
+
+// Measures the finished knot in short, straight pieces. All its passes are equally long.
+fn Sample.finished_length(self) -> F64 {
+  var length = 0.0
+  for piece in 0..20 * @knot.leads {
+    (from, to) = (@place(F64(piece) / 20.0), @place(F64(piece + 1) / 20.0))
+    length += (to.0 - from.0).hypot(to.1 - from.1).hypot(to.2 - from.2)
+  }
+
+  length * F64(2 * @knot.bights)
+}
+
+test "a sailor who cuts what the sheet says has both tails and some slack, but little waste" {
+  for sample in samples() {
+    expect sample.cord_to_weave() >= 1.03 * sample.finished_length()
+    expect sample.cord_to_weave() <= 1.15 * sample.finished_length() + 100.0
+  }
+}
+
+test "the length to cut is a tenth more than straight passes take, plus tails, rounded up" {
+  for sample in samples() {
+    Sample { knot, diameter, width, cord, .. } = sample
+    round_handle = F64(knot.leads) * pi * (diameter + 2.0 * cord)
+    across_band = F64(2 * knot.bights) * (width - cord)
+    up_and_down = F64(2 * knot.bights * knot.leads) * cord
+    with_slack = 1.1 * round_handle.hypot(across_band).hypot(up_and_down)
+    expect with_slack <= sample.cord_to_weave() < with_slack + 100.0
+  }
+}
+
+test "the pins go once round the handle, and cord outside them makes up the band's width" {
+  for sample in samples() {
+    pins = sample.figure_after("two rings of")
+    expect pins == F64(sample.knot.bights)
+    expect (sample.figure_after("a pin every") - pi * sample.diameter / pins).abs() <= 0.05
+    expect (sample.figure_after("pins,") + 2.0 * sample.cord - sample.width).abs() <= 0.05
+  }
+}
+
 // Reads "over 1, under 2" as [true, false, false].
 fn read_moves(moves: Str) -> List<Bool> {
   if moves == "free run" { return [] }
@@ -41,6 +141,17 @@ test "a sailor who follows the sheet ties one alternating ring" {
   write(tiller, knot, line => {
     if line.starts_with("Pass") { lines.push(line) }
   })
+
+  // His grid is the one that the preface describes.
+  text = preface(tiller, knot)
+  slant = if text.contains("full turn") {
+    figure(text, "right by") * F64(bights) + figure(text.replace("turns", "turn"), "turn and")
+  } else {
+    figure(text, "right by")
+  }
+
+  expect 2.0 * slant == F64(leads)
+  expect text.contains(if leads % 2 == 0 { "straight below T1" } else { "between T1 and T2" })
 
   var column = 0, row = 0, pins: List<Text> = ["T1"]
   var first_visits = Map<(Int, Int), Int>(), is_over = List<Bool?>()
@@ -71,6 +182,7 @@ test "a sailor who follows the sheet ties one alternating ring" {
 
   expect pins.size == 2 * bights + 1 and Set.of(pins).size == 2 * bights
   expect (column, row) == (0, 0)
+  expect text.contains("\n{lines.size} passes, {first_visits.size} crossings\n")
   for at, side in is_over {
     expect side is not none and side != is_over[(at + 1) % is_over.size]
   }
