@@ -1,10 +1,24 @@
 #!/usr/bin/env python3
-"""Works out the tying instructions from the SVG's coordinates, and compares them with the sheet."""
+"""Works out the tying instructions from the SVG's coordinates, and compares them with the sheet.
+
+It also measures the drawing against the sizes that were asked for.
+"""
 import math
 import os
 import re
 import subprocess
 from xml.etree import ElementTree
+
+# Coordinates have two decimal places, and a measurement may combine a few of them.
+ROUNDING = 0.025
+
+
+def is_close(a, b):
+    return abs(a - b) <= ROUNDING
+
+
+def attributes(node, *names):
+    return [float(node.get(name)) for name in names]
 
 
 def points(path):
@@ -14,7 +28,8 @@ def points(path):
 
 class Picture:
     def __init__(self, file):
-        self.by_id = {node.get("id"): node for node in ElementTree.parse(file).iter()}
+        self.root = ElementTree.parse(file).getroot()
+        self.by_id = {node.get("id"): node for node in self.root.iter()}
         self.left = float(self.by_id["handle"].get("x"))
         self.width = float(self.by_id["handle"].get("width"))
 
@@ -28,6 +43,10 @@ class Picture:
         for name, x, colour in wholes:
             starts.setdefault((name.removesuffix("-whole"), colour), []).append(float(x))
         self.passes = [(shape, xs) for (shape, _), xs in starts.items()]
+
+        # The middle of the cord at each edge of the band.
+        self.top, self.bottom = self.line(0)[0][1], self.line(0)[-1][1]
+        self.thickness = float(self.by_id["down-whole"][0].get("stroke-width"))
 
     def is_same_place(self, a, b):
         return math.hypot(math.remainder(a[0] - b[0], self.width), a[1] - b[1]) < 0.5
@@ -61,13 +80,97 @@ class Picture:
         )
 
 
-def check(options):
+def check_proportions(picture, diameter, width, cord, bights):
+    scale = picture.thickness / cord
+    assert is_close(picture.bottom - picture.top + picture.thickness, width * scale)
+
+    # The way round the handle is rounded down, by less than 0.002 mm.
+    shortfall = math.pi * (diameter + cord) * scale - picture.width
+    assert -ROUNDING <= shortfall <= 0.002 * scale + ROUNDING
+
+    for index in (0, 1):
+        start, leaving, first, last, arriving, end = picture.line(index)
+
+        # A pass is level at its pins, so it doesn't bulge out of the band.
+        assert leaving[1] == start[1] and arriving[1] == end[1]
+        assert start[0] < leaving[0] < first[0] < last[0] < arriving[0] < end[0]
+
+        # The strands aren't too tight as they're drawn.
+        sine = abs(last[1] - first[1]) / math.dist(first, last)
+        assert picture.width / bights * sine >= math.sqrt(3) * picture.thickness - ROUNDING
+
+
+def check_nothing_is_cut_off(picture):
+    assert picture.by_id["cord"].get("clip-path") == "url(#band)"
+    assert picture.by_id["band"][0].get("href") == "#handle"
+    top, height = attributes(picture.by_id["handle"], "y", "height")
+    assert top <= picture.top - picture.thickness / 2
+    assert top + height >= picture.bottom + picture.thickness / 2
+
+    (page_left, page_top), (page_width, page_height) = points(picture.root.get("viewBox"))
+    names = [attributes(node, "x", "y") for node in picture.by_id["pins"][1::2]]
+    for x, y in [(picture.left, top), (picture.left + picture.width, top + height), *names]:
+        assert page_left < x < page_left + page_width and page_top < y < page_top + page_height
+
+    for node in [*picture.by_id["pins"][1::2], *picture.by_id["numbers"][1::2]]:
+        assert picture.left < float(node.get("x")) < picture.left + picture.width, node.text
+
+
+def check_pins(picture, bights):
+    """Each pin touches the inside of its bight, and its name is straight outside."""
+    nodes = picture.by_id["pins"]
+    assert len(nodes) == 4 * bights
+    for pin, name in zip(nodes[::2], nodes[1::2]):
+        edge, inward = (picture.top, 1) if name.text.startswith("T") else (picture.bottom, -1)
+        x, y, radius = attributes(pin, "cx", "cy", "r")
+        name_x, name_y = attributes(name, "x", "y")
+        assert radius > 0 and x == name_x, name.text
+        assert is_close((y - edge) * inward, picture.thickness / 2 + radius), name.text
+        assert (name_y - edge) * inward < -picture.thickness / 2, name.text
+
+
+def check_overs_show(picture, index, leads):
+    """`is_on_top` only finds a cell's middle. This checks that the cell puts the pass on top."""
+    shape = picture.passes[index][0]
+    whole, overs = picture.by_id[f"{shape}-whole"], picture.by_id[f"{shape}-overs"]
+    assert overs.get("clip-path") == f"url(#{shape}-cells)"
+    assert overs[0].get("href") == f"#{shape}-whole"
+    assert max(float(path.get("stroke-width")) for path in whole) == picture.thickness
+
+    # A cell reaches the middle of each hole beside its crossing, so it holds the whole overlap.
+    crossings = picture.crossings(index, leads)
+    dx, dy = crossings[1][0] - crossings[0][0], abs(crossings[1][1] - crossings[0][1])
+    corners = points(picture.by_id[f"{shape}-cells"][0].get("d"))
+    for at in range(0, len(corners), 4):
+        x, y = corners[at + 1][0], corners[at][1]
+        holes = [(x - dx, y), (x, y - dy), (x + dx, y), (x, y + dy)]
+        assert all(math.dist(*pair) <= ROUNDING for pair in zip(corners[at:], holes))
+
+    # The cord is darker wherever it's underneath than anywhere that it's on top.
+    assert whole[-1].get("stroke") == f"url(#{shape}-shade)"
+    darkness = {True: [], False: []}
+    for place, stop in zip(crossings, picture.by_id[f"{shape}-shade"][1:]):
+        darkness[picture.is_on_top(index, place)].append(float(stop.get("stop-opacity")))
+    assert max(darkness[True]) < min(darkness[False])
+
+
+def check(diameter, width, cord, counts=""):
+    options = f"-d {diameter} -w {width} -c {cord} {counts}"
+    print(options, flush=True)  # If a check fails, the last line says for which knot.
     command = [os.environ["PROGRAM"], *options.split(), "--svg", "knot.svg"]
     sheet = subprocess.check_output(command, text=True)
     leads = int(re.search(r"(\d+) leads", sheet)[1])
+    bights = int(re.search(r"(\d+) bights", sheet)[1])
     passes = re.findall(r"^Pass +\d+ +(\w+) +to (\w+) +(.*)", sheet, re.MULTILINE)
     picture = Picture("knot.svg")
     assert len(picture.passes) == len(passes) > 0
+    assert set(sheet.splitlines()[:2]) <= {node.text for node in picture.root.findall(".//{*}text")}
+
+    check_proportions(picture, diameter, width, cord, bights)
+    check_nothing_is_cut_off(picture)
+    check_pins(picture, bights)
+    for index in (0, 1):
+        check_overs_show(picture, index, leads)
 
     laid = []
     for index, (start_pin, end_pin, moves) in enumerate(passes):
@@ -93,9 +196,14 @@ def check(options):
         assert drawn == [side for side, count in runs for _ in range(int(count))], where
 
 
-check("-d 32 -w 40 -c 4")
-check("-d 12 -w 60 -c 4 --bights 2")
+check(32, 40, 4)
+check(32, 40, 4, "--leads 3")
+check(12, 60, 4, "--bights 2")
+check(3, 9.5, 0.4)
+check(450, 30, 8)
+check(0.032, 0.04, 0.004)
+check(100000, 100000, 9000)
 for leads in range(3, 9):
     for bights in range(2, 9):
         if math.gcd(leads, bights) == 1:
-            check(f"-d 32 -w 40 -c 4 --leads {leads} --bights {bights}")
+            check(32, 40, 4, f"--leads {leads} --bights {bights}")
