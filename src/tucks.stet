@@ -64,9 +64,6 @@ pub fn runs(tucks: [Tuck]) -> List<Run> {
 
   groups = tucks.chunks_by(tuck => tuck.side)
   found = groups.map(alike => Run { side: alike[0].side, strands: alike.size })
-  prove every alike in groups {
-    spelled_out(Run { side: alike[0].side, strands: alike.size }) == alike.map(tuck => tuck.side)
-  }
 
   proof flat_map_same(found, run => spelled_out(run), groups, alike => alike.map(tuck => tuck.side))
   proof grouping_keeps_sides(tucks)

@@ -13,7 +13,11 @@ proof fn parallel_passes_stay_apart(knot: Knot, a: Int, b: Int, step: Int) {
     trips = a / 2 - b / 2
     laps = (a * knot.leads + step) / columns - (b * knot.leads + step) / columns
     turns = knot.trips_per_pin * knot.leads / knot.bights
+
+    // The trips between the two passes go round the handle a whole number of times.
     prove trips * knot.leads == laps * knot.bights
+
+    // `trips_per_pin` trips do too, and then go one pin further.
     prove knot.trips_per_pin * knot.leads == turns * knot.bights + 1
 
     // So the passes are a multiple of `bights` trips apart, and the cord is too short for any
@@ -61,11 +65,12 @@ proof fn cord_reaches_next_pin(leads: Leads, bights: Bights) {
   found = euclid(leads, bights)
   remainder_is(leads, found.divisor, found.a_quotient, 0)
   remainder_is(bights, found.divisor, found.b_quotient, 0)
+
+  // It divides both counts, and they have no common factor.
   prove found.divisor == 1
 
   trips = trips_to_next_pin(leads, bights)
   laps = found.a_weight.floor_div(bights)
-  prove found.a_weight == laps * bights + trips
   remainder_is(trips * leads, bights, -found.b_weight - laps * leads, 1)
 }
 
