@@ -28,6 +28,8 @@
 - The length to cut is a tenth more than straight passes would take in a weave two cords deep, plus
   a tail of 30 thicknesses at each end, rounded up to 0.1 m. The curves round the pins can use about
   half of that tenth.
+- A distance between pins is given to 0.1 mm, or more finely if stepping it off all the way round
+  would miss by more than a quarter of that distance.
 - No design is refused for being too loose.
 - In the finished knot, the first pass is on top at its first crossing.
 - The picture is saved only with `--svg`, and replaces any file of that name. It's in proportion,

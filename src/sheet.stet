@@ -45,7 +45,7 @@ fn preface(sizes: Measurements, knot: Knot) -> Text {
     {knot.passes()} passes, {knot.crossings()} crossings
     Cut about {metres.to_fixed(1)} m of cord, which allows for slack and two tails.
 
-    Set two rings of {knot.bights} pins, {ring_gap.to_fixed(1)} mm apart, with a pin every {pin_gap.to_fixed(1)} mm.
+    Set two rings of {knot.bights} pins, {distance(ring_gap, 1)} mm apart, with a pin every {distance(pin_gap, knot.bights)} mm.
     Hold the handle upright, and number the pins from left to right:
     T1 to T{knot.bights} at the top, and B1 to B{knot.bights} at the bottom. B1 is {alignment}.
 
@@ -54,6 +54,18 @@ fn preface(sizes: Measurements, knot: Knot) -> Text {
     laid: "under 2" means under the next two strands that you meet.
 
     """
+}
+
+// A gap that the sailor measures out `times` in a row, so its rounding error adds up. It gets as
+// many decimal places as it takes to leave him within a quarter of a gap at the end.
+fn distance(gap: F64, times: Int) -> Text {
+  var places = 1, scaled = gap * 10.0
+  while (scaled.round() - scaled).abs() * F64(times) > scaled / 4.0 {
+    places += 1
+    scaled *= 10.0
+  }
+
+  gap.to_fixed(places)
 }
 
 // How far round a pass goes. Its pins alone don't say, since it may circle the handle on the way.

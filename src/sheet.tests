@@ -1,3 +1,4 @@
+import ./design
 import ./knot { Bights, Leads }
 
 const tiller = Measurements { diameter: 32, width: 40, cord: 4 }
@@ -8,6 +9,12 @@ fn knot_of(leads: Leads, bights: Bights) -> Knot {
 
 expect subtitle(Measurements { diameter: 100, width: 40.5, cord: 4.762 })
   == "Handle 100 mm, band 40.5 mm, cord 4.762 mm"
+
+expect preface(Measurements { diameter: 32, width: 10, cord: 0.5 }, knot_of(17, 80))
+  .contains("80 pins, 9.0 mm apart, with a pin every 1.26 mm")
+
+expect preface(Measurements { diameter: 0.032, width: 0.04, cord: 0.004 }, knot_of(9, 10))
+  .contains("10 pins, 0.03 mm apart, with a pin every 0.01 mm")
 
 expect travel(knot_of(5, 4)) == "2.5 pin spaces"
 expect travel(knot_of(8, 3)) == "1 full turn and 1 pin space"
@@ -116,6 +123,14 @@ test "the pins go once round the handle, and cord outside them makes up the band
     expect (sample.figure_after("a pin every") - pi * sample.diameter / pins).abs() <= 0.05
     expect (sample.figure_after("pins,") + 2.0 * sample.cord - sample.width).abs() <= 0.05
   }
+}
+
+test "a sailor who steps off the pins by the printed distance comes back to the first" {
+  sizes = Measurements { diameter: each(19, 32, 50), width: 10, cord: each(0.01, 0.5, 1) }
+  knot = design.choose(sizes, design.Wish {})
+  circle = pi * F64(sizes.diameter.units) / 1000.0
+  stepped_off = figure(preface(sizes, knot), "a pin every") * F64(knot.bights)
+  expect (stepped_off - circle).abs() <= circle / F64(knot.bights) / 4.0
 }
 
 // Reads "over 1, under 2" as [true, false, false].
