@@ -24,7 +24,8 @@
   is exact. Nothing else limits a knot's size: the sheet grows with its crossings, and the picture,
   which is built in memory, with its leads plus its bights.
 - The band's width is measured to the outside of the cord. Room round the handle is measured along
-  the middle of a cord that lies on it.
+  the middle of a cord that lies on it. That's rounded down, so a knot with less than 0.002 mm to
+  spare in the whole turn may count as too tight.
 - The length to cut is a tenth more than straight passes would take in a weave two cords deep, plus
   a tail of 30 thicknesses at each end, rounded up to 0.1 m. The curves round the pins can use about
   half of that tenth.

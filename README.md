@@ -29,21 +29,39 @@ It exits with 1 if the design is too tight or would take several cords, 2 for a 
 options, and 3 if it can't write its output.
 
 ## What's proved
-- The leads and bights have no common factor. The cord goes round each pin once, and ends where it
-  began.
-- The finished cord alternates over and under. Exactly two passes meet at each crossing, one over
-  and one under.
+- The leads and bights have no common factor. The cord starts at T1, never jumps, goes round each
+  pin once, and ends where it began.
+- The finished cord alternates over and under, starting with over. Exactly two passes meet at each
+  crossing, one over and one under.
 - Each pass's list of moves has only cord that's already laid, in the order that it's met, and each
-  crossing is in exactly one list, once.
+  crossing is in exactly one list, once. Grouping the moves, as in "under 2", changes none of them.
 - The chosen knot keeps any counts that you gave, and passes the spacing formula in src/fit.stet. No
-  other such knot has more crossings, and a design is refused only if there's none.
+  other such knot has more crossings, or as many with fewer leads.
+- A design is refused only if there's no such knot. If you gave two counts that share a factor, it's
+  refused for that, with the right number of cords. Any other refusal is for being too tight.
+- The formula is given the band's width less one cord, and the way round the handle along the middle
+  of the cord, which is rounded down by less than 0.002 mm. Whatever the formula says, the strands
+  of a knot that passes would fit side by side, both round the handle and across the band.
+- Choosing a knot always ends, and can't crash. Nor can listing a pass's moves crash, given enough
+  memory.
+- The knot is chosen from the options as they were read, and the sheet and the picture are both
+  given that knot and those sizes. Nothing is saved for a refused design, and the sheet isn't begun
+  unless a picture that you asked for has been saved.
+
+The proofs stop there: they don't cover reading the options, or turning a knot into words and SVG.
 
 ## What's only tested
-- Turning the lists into text. A model sailor follows the printed passes on a grid, and has to end
-  up with one alternating ring.
-- The picture. A script works the instructions out again from the SVG, and compares them.
-- That the spacing formula measures the gap between strands. It's compared with trigonometry.
-- The distances between pins, the estimate of the cord's length, the options and the exit codes.
+- That the spacing formula measures the gap between strands. It's compared with trigonometry at the
+  last count that fits and the first that doesn't, for sizes from the least allowed to the greatest.
+- The printed text. A model sailor follows the passes on a grid, and has to end up with one
+  alternating ring that has the slant and the counts that the sheet gives.
+- The length to cut. On seven sets of sizes it's compared with a curved cord that's measured in
+  three dimensions, and has to leave both tails and at least 3% of slack.
+- The distances between pins, and that stepping them off leads back to the first.
+- The picture. A script works the instructions out again from the SVG, and compares them. It also
+  checks that the band is in proportion and isn't cut off, and that each pin is inside its bight.
+  It reads coordinates, and doesn't render them.
+- Reading the options, the wording of the refusals, and the exit codes.
 
-The proofs cover runs that finish: overflow is checked at run time, and that the command doesn't
-crash is only tested. Nothing has been tried with real rope: see NOTES.md.
+In the sheet and the picture, overflow is checked at run time, and that they don't crash is only
+tested. Nothing has been tried with real rope: see NOTES.md.
