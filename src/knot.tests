@@ -20,6 +20,7 @@ test "the cord goes round every pin" {
 }
 
 test "the largest counts don't overflow" {
+  set_time_limit(120s)  // Making this knot takes a thousand million steps.
   knot = Knot.of(max_count - 1, max_count) else panic("neighbours have no common factor")
   expect knot.end_pin(knot.passes() - 1) == knot.start_pin(0)
   expect knot.crossed_pass(knot.passes() - 1, knot.leads - 1) == 2
