@@ -65,6 +65,18 @@ test "refuses a knot that's too tight, or needs several cords" with scenarios {
   })
 }
 
+test "refuses a knot whose strands can't lie side by side" with scenarios {
+  options = each(
+    "-d 32 -w 40 -c 4 --leads 11 --bights 2",  // 44 mm of cord across a 40 mm band
+    "-d 32 -w 40 -c 4 --leads 3 --bights 16",  // 128 mm of cord in a turn of 113 mm
+    "-d 32 -w 11 -c 4",
+  )
+  with_tool(() => {
+    outcome = run_command(options)
+    expect outcome.exit_code == 1 and outcome.stderr.starts_with("collar: too tight")
+  })
+}
+
 test "a bad number is a mistake in the options" with scenarios {
   mistake = each(
     "-c 0",
