@@ -42,12 +42,10 @@ pub fn Measurements.has_room(self, leads: Leads, bights: Bights) -> Bool {
   claim never panics
   claim result == strands_are_clear(self, leads, bights)
 
-  // Whatever the formula says, neighbouring bights never overlap, and nor do the two edges.
-  claim if result { bights * @cord.units < @girth() }
-  claim if result { 2 * @cord.units < @width.units }
-
-  // Nor do the strands that lie side by side across the band.
-  claim if result { (leads - 1) * @cord.units < 2 * (@width.units - @cord.units) }
+  // Whatever the formula says, the leads fit side by side across the band, and both legs of every
+  // bight fit side by side round the handle.
+  claim if result { leads * @cord.units <= @width.units }
+  claim if result { 2 * bights * @cord.units <= @girth() }
 
   proof clear_strands_are_few(self, leads, bights)
   cord_along = @cord.units * bights
