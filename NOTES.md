@@ -3,8 +3,9 @@
 ## Open questions
 - **How tight is too tight?** SPEC.md gives no figure. The cord is taken to be round and hard, and a
   plain weave of such cord jams when neighbouring strands are √3 thicknesses apart, centre to
-  centre. Anything closer is refused, though a soft cord might squash into it. The figure comes
-  from geometry, and hasn't been tried with real rope.
+  centre. The leads also have to fit side by side across the band, and so do two strands for each
+  bight round the handle. Anything closer is refused, though a soft cord might squash into it. The
+  figures come from geometry, and haven't been tried with real rope.
 - **Should there be room to double the knot?** Sailors often follow the cord round a second or a
   third time. SPEC.md doesn't ask for that, so a design is for one ply.
 

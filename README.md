@@ -40,8 +40,8 @@ options, and 3 if it can't write its output.
 - A design is refused only if there's no such knot. If you gave two counts that share a factor, it's
   refused for that, with the right number of cords. Any other refusal is for being too tight.
 - The formula is given the band's width less one cord, and the way round the handle along the middle
-  of the cord, which is rounded down by less than 0.002 mm. Whatever the formula says, the strands
-  of a knot that passes would fit side by side, both round the handle and across the band.
+  of the cord, which is rounded down by less than 0.002 mm. Whatever the formula says, a knot that
+  passes has a thickness of the band's width for each lead, and two of that way round for each bight.
 - Choosing a knot always ends, and can't crash. Nor can listing a pass's moves crash, given enough
   memory.
 - The knot is chosen from the options as they were read, and the sheet and the picture are both

@@ -30,12 +30,18 @@ pub fn Measurements.span(self) -> Int {
 
 // Parallel strands repeat every `girth / bights` round the band, and every `2 * span / (leads - 1)`
 // across it. If those are p and q, the strands are pq / √(p² + q²) apart. A plain weave of round
-// cord jams when that's less than √3 thicknesses. This is that test, squared and multiplied out.
+// cord jams when that's less than √3 thicknesses. That test is squared and multiplied out here.
+//
+// Midway between crossings, the strands that run both ways are all at one depth, p / 2 and q / 2
+// apart. Each of those has to be a thickness too, which is what limits a steep or a shallow weave.
 pub spec fn strands_are_clear(sizes: Measurements, leads: Int, bights: Int) -> Bool {
   along = sizes.cord.units * bights * 2 * sizes.span()
   across = sizes.cord.units * (leads - 1) * sizes.girth()
   room = sizes.girth() * 2 * sizes.span()
-  sizes.span() > 0 and 3 * (along * along + across * across) <= room * room
+  sizes.span() > 0
+    and 3 * (along * along + across * across) <= room * room
+    and 2 * sizes.cord.units * bights <= sizes.girth()
+    and sizes.cord.units * (leads - 1) <= sizes.span()
 }
 
 pub fn Measurements.has_room(self, leads: Leads, bights: Bights) -> Bool {
@@ -50,7 +56,7 @@ pub fn Measurements.has_room(self, leads: Leads, bights: Bights) -> Bool {
   proof clear_strands_are_few(self, leads, bights)
   cord_along = @cord.units * bights
   cord_across = @cord.units * (leads - 1)
-  if cord_along > @girth() or cord_across > 2 * @span() { return false }
+  if 2 * cord_along > @girth() or cord_across > @span() { return false }
 
   along = i128(cord_along * 2 * @span())
   across = i128(cord_across * @girth())

@@ -10,23 +10,32 @@ expect not Measurements { diameter: 32, width: 4, cord: 4 }.has_room(3, 2)
 expect not Measurements { diameter: 32, width: 1, cord: 40 }.has_room(3, 2)
 expect Measurements { diameter: 100_000, width: 100_000, cord: 0.001 }.has_room(1000, 1000)
 
+// Strands that lie side by side may touch.
+expect tiller.has_room(10, 3)
+expect not Measurements { ..tiller, width: 39.999 }.has_room(10, 3)
+expect Measurements { ..tiller, diameter: 31.651 }.has_room(3, 14)
+expect not Measurements { ..tiller, diameter: 31.65 }.has_room(3, 14)
+
 test "agrees with the gap between strands, found by trigonometry" {
   leads = each(3..14)
   bights = each(2..20)
   pitch = pi * 36.0 / F64(bights)
   slope = (36.0 / F64(leads - 1)).atan2(pitch / 2.0)
-  expect tiller.has_room(leads, bights) == (pitch * slope.sin() >= 4.0 * 3.0.sqrt())
+  is_jammed = pitch * slope.sin() < 4.0 * 3.0.sqrt()
+  fits_side_by_side = leads <= 10 and bights <= 14
+  expect tiller.has_room(leads, bights) == (fits_side_by_side and not is_jammed)
 }
 
-// The distance between parallel strands in thicknesses, if the way round the handle were
+// The room to spare where the weave is tightest, in thicknesses, if the way round the handle were
 // `shortfall` micrometres less than it is. This mustn't use `girth` or `span`, since it checks
 // them.
-fn gap(sizes: Measurements, leads: Int, bights: Int, shortfall: F64 = 0.0) -> F64 {
+fn to_spare(sizes: Measurements, leads: Int, bights: Int, shortfall: F64 = 0.0) -> F64 {
   cord = F64(sizes.cord.units)
   radius = F64(sizes.diameter.units) / 2.0 + cord / 2.0
   pitch = (2.0 * pi * radius - shortfall) / F64(bights)
   row_gap = (F64(sizes.width.units) - cord) / F64(leads - 1)
-  pitch * row_gap.atan2(pitch / 2.0).sin() / cord
+  parallel_gap = pitch * row_gap.atan2(pitch / 2.0).sin()
+  min(parallel_gap / cord - 3.0.sqrt(), min(pitch / 2.0, row_gap) / cord - 1.0)
 }
 
 const float_error = 1e-12
@@ -35,9 +44,9 @@ const float_error = 1e-12
 fn checked_room(sizes: Measurements, leads: Leads, bights: Bights) -> Bool {
   has_room = sizes.has_room(leads, bights)
   if has_room {
-    expect gap(sizes, leads, bights) > 3.0.sqrt() - float_error
+    expect to_spare(sizes, leads, bights) > -float_error
   } else {
-    expect gap(sizes, leads, bights, shortfall: 2.0) < 3.0.sqrt() + float_error
+    expect to_spare(sizes, leads, bights, shortfall: 2.0) < float_error
   }
 
   has_room
