@@ -26,6 +26,21 @@ def points(path):
     return list(zip(numbers[::2], numbers[1::2]))
 
 
+def curve(start, control, end, pieces=200):
+    """Places along a quadratic Bézier curve."""
+    return [
+        [(1 - t) ** 2 * a + 2 * t * (1 - t) * b + t**2 * c for a, b, c in zip(start, control, end)]
+        for t in (piece / pieces for piece in range(pieces + 1))
+    ]
+
+
+def distance_to_piece(place, start, end):
+    dx, dy = end[0] - start[0], end[1] - start[1]
+    share = ((place[0] - start[0]) * dx + (place[1] - start[1]) * dy) / (dx**2 + dy**2)
+    share = min(max(share, 0), 1)
+    return math.dist(place, (start[0] + share * dx, start[1] + share * dy))
+
+
 class Picture:
     def __init__(self, file):
         self.root = ElementTree.parse(file).getroot()
@@ -70,6 +85,18 @@ class Picture:
     def label(self, group, text):
         [node] = [node for node in self.by_id[group] if node.text == text]
         return float(node.get("x")), float(node.get("y"))
+
+    def gap_to_cord(self, pin):
+        """From a pin's edge to the nearest cord. It's negative if they overlap."""
+        x, y, radius = attributes(pin, "cx", "cy", "r")
+        nearest = math.inf
+        for index, (_, xs) in enumerate(self.passes):
+            line = self.line(index)
+            places = curve(*line[:3]) + curve(*line[3:])
+            for placed_x in xs:
+                for piece in zip(places, places[1:]):
+                    nearest = min(nearest, distance_to_piece((x + xs[0] - placed_x, y), *piece))
+        return nearest - self.thickness / 2 - radius
 
     def shows_all_of(self, index):
         line, xs = self.line(index), self.passes[index][1]
@@ -198,6 +225,8 @@ def check(diameter, width, cord, counts=""):
 
 check(32, 40, 4)
 check(32, 40, 4, "--leads 3")
+steep = Picture("knot.svg")
+assert is_close(gap := steep.gap_to_cord(steep.by_id["pins"][0]), 0), gap
 check(12, 60, 4, "--bights 2")
 check(3, 9.5, 0.4)
 check(450, 30, 8)
