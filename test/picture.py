@@ -147,12 +147,23 @@ def check_pins(picture, bights):
     """Each pin touches the inside of its bight, and its name is straight outside."""
     nodes = picture.by_id["pins"]
     assert len(nodes) == 4 * bights
+
+    # The bights are all alike, so one pin on each edge is measured against the whole cord.
+    for pin in nodes[0], nodes[2]:
+        assert is_close(gap := picture.gap_to_cord(pin), 0), gap
+
+    # It rests against its own bight, and not in a hole further in.
+    inset = float(nodes[0].get("cy")) - picture.top
+    below_tip = picture.thickness / 2 + float(nodes[0].get("r"))
+    first_crossing = picture.line(0)[2]
+    assert is_close(inset, below_tip) or below_tip < inset < first_crossing[1] - picture.top
+
     for pin, name in zip(nodes[::2], nodes[1::2]):
         edge, inward = (picture.top, 1) if name.text.startswith("T") else (picture.bottom, -1)
         x, y, radius = attributes(pin, "cx", "cy", "r")
         name_x, name_y = attributes(name, "x", "y")
         assert radius > 0 and x == name_x, name.text
-        assert is_close((y - edge) * inward, picture.thickness / 2 + radius), name.text
+        assert is_close((y - edge) * inward, inset), name.text
         assert (name_y - edge) * inward < -picture.thickness / 2, name.text
 
 
@@ -225,8 +236,6 @@ def check(diameter, width, cord, counts=""):
 
 check(32, 40, 4)
 check(32, 40, 4, "--leads 3")
-steep = Picture("knot.svg")
-assert is_close(gap := steep.gap_to_cord(steep.by_id["pins"][0]), 0), gap
 check(12, 60, 4, "--bights 2")
 check(3, 9.5, 0.4)
 check(450, 30, 8)
@@ -236,3 +245,9 @@ for leads in range(3, 9):
     for bights in range(2, 9):
         if math.gcd(leads, bights) == 1:
             check(32, 40, 4, f"--leads {leads} --bights {bights}")
+
+# The most crowded knots, from the steepest to the shallowest.
+for size in (12, 15, 20, 30, 60, 200, 600):
+    for count in (3, 4, 7):
+        check(20, size * count / 3, 4, f"--leads {count}")
+        check(size, 40, 4, f"--bights {count - 1}")
