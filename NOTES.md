@@ -34,6 +34,8 @@
   would miss by more than a quarter of that distance.
 - No design is refused for being too loose.
 - In the finished knot, the first pass is on top at its first crossing.
+- In the picture, a pin touches the inside of its bight. In a narrow bight, that puts it further
+  from the edge than the sheet does.
 - The picture is saved only with `--svg`, and replaces any file of that name. It's in proportion,
   but isn't a full-size template. If the design is refused, nothing is saved, and if the picture
   can't be saved, no instructions are printed.

@@ -59,8 +59,8 @@ The proofs stop there: they don't cover reading the options, or turning a knot i
   three dimensions, and has to leave both tails and at least 3% of slack.
 - The distances between pins, and that stepping them off leads back to the first.
 - The picture. A script works the instructions out again from the SVG, and compares them. It also
-  checks that the band is in proportion and isn't cut off, and that each pin is inside its bight.
-  It reads coordinates, and doesn't render them.
+  checks that the band is in proportion and isn't cut off, and that each pin touches the inside of
+  its bight and overlaps no cord. It reads coordinates, and doesn't render them.
 - Reading the options, the wording of the refusals, and the exit codes.
 
 In the sheet and the picture, overflow is checked at run time, and that they don't crash is only

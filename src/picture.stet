@@ -184,7 +184,7 @@ fn Layout.layer(self, part_name: Literal) -> List<Html> {
 fn Layout.start_pin(self, pass: Int) -> Html {
   pin = @knot.start_pin(pass)
   x = number(@x(F64(@knot.point(pass, 0).column)))
-  inset = thickness / 2.0 + pin_radius
+  inset = @pin_inset()
   (pin_y, name_y) = match pin.edge {
     :top => (inset, -thickness - 8.0)
     :bottom => (@height - inset, @height + thickness + 17.0)
@@ -195,6 +195,14 @@ fn Layout.start_pin(self, pass: Int) -> Html {
     <text x="{x}" y="{number(name_y)}">{sheet.pin_name(pin)}</text>
 
     """
+}
+
+// How far a pin is from the tip of its bight. If the parabola bends more sharply there than cord
+// round a pin would, the pin rests further in, where it touches both legs.
+fn Layout.pin_inset(self) -> F64 {
+  reach = thickness / 2.0 + pin_radius
+  tip_radius = @x(1.0).powi(2) / @row_gap()
+  if tip_radius >= reach { reach } else { (reach.powi(2) / tip_radius + tip_radius) / 2.0 }
 }
 
 // A pass's number goes on the first crossing where it's on top.

@@ -249,5 +249,5 @@ for leads in range(3, 9):
 # The most crowded knots, from the steepest to the shallowest.
 for size in (12, 15, 20, 30, 60, 200, 600):
     for count in (3, 4, 7):
-        check(20, size * count / 3, 4, f"--leads {count}")
+        check(20, size * count // 3, 4, f"--leads {count}")
         check(size, 40, 4, f"--bights {count - 1}")
