@@ -34,9 +34,6 @@ fn explain(refusal: Refusal, wish: Wish) -> Text {
 }
 
 fn write_design(sizes: Measurements, knot: Knot, svg: Path?) {
-  // If the picture can't be saved, no instructions are printed.
-  claim before sheet.write(_, _, _) { svg is none or io.save_or_print returned _ }
-
   if svg is some(path) {
     io.save_or_print(path, add => add(picture.draw(sizes, knot)))
   }
@@ -60,6 +57,11 @@ claim before sheet.write(sizes, knot, _) { design.choose(sizes) returned knot }
 // If the design is refused, nothing is saved.
 claim before io.save_or_print(_, _) { design.choose returned _ }
 claim never uses files except [io.save_or_print]
+
+// If the sailor asked for a picture, no instructions are printed until it's saved.
+claim before sheet.write(_, _, _) {
+  any cli.read<Options>(_) returned options { options.svg is none or io.save_or_print returned _ }
+}
 
 fn main() -> u8 {
   options = cli.read<Options>("collar") catch e { return cli.report(e) }
