@@ -6,8 +6,15 @@
   centre. The leads also have to fit side by side across the band, and so do two strands for each
   bight round the handle. Anything closer is refused, though a soft cord might squash into it. The
   figures come from geometry, and haven't been tried with real rope.
+- **Should the pins get room too?** They're taken to have no thickness, since they come out before
+  the knot is drawn up. The fullest steep knots leave next to no gap for them.
 - **Should there be room to double the knot?** Sailors often follow the cord round a second or a
   third time. SPEC.md doesn't ask for that, so a design is for one ply.
+- **Is the slack enough?** Once the curves are allowed for, the length to cut leaves about 4% to 12%
+  of slack, besides the tails. Someone who ties very loosely may want more.
+- **Should a knot too large to tie be refused?** SPEC.md sets no limit, so none is. With millions of
+  bights, choosing takes from seconds to over a minute, and the picture needs about 2 GB of memory
+  for each million.
 
 ## Rules that must always hold
 1. One cord ties the whole knot: its leads and bights have no common factor, and it goes round

@@ -26,7 +26,7 @@ After the length of cord to cut and the layout of the pins, that prints:
 T and B are the top and bottom pins. "Over 1" means over the next strand that you meet.
 
 It exits with 1 if the design is too tight or would take several cords, 2 for a mistake in the
-options, and 3 if it can't write its output.
+options, and 3 if it can't write its output. A closed pipe, as with `| head`, ends it with 141.
 
 ## What's proved
 - The leads and bights have no common factor. The cord starts at T1, never jumps, goes round each
@@ -35,8 +35,9 @@ options, and 3 if it can't write its output.
   crossing, one over and one under.
 - Each pass's list of moves has only cord that's already laid, in the order that it's met, and each
   crossing is in exactly one list, once. Grouping the moves, as in "under 2", changes none of them.
-- The chosen knot keeps any counts that you gave, and passes the spacing formula in src/fit.stet. No
-  other such knot has more crossings, or as many with fewer leads.
+- The chosen knot has at least 3 leads and 2 bights, keeps any counts that you gave, and passes the
+  spacing formula in src/fit.stet. No other such knot has more crossings, or as many with fewer
+  leads.
 - A design is refused only if there's no such knot. If you gave two counts that share a factor, it's
   refused for that, with the right number of cords. Any other refusal is for being too tight.
 - The formula is given the band's width less one cord, and the way round the handle along the middle
@@ -45,8 +46,8 @@ options, and 3 if it can't write its output.
 - Choosing a knot always ends, and can't crash. Nor can listing a pass's moves crash, given enough
   memory.
 - The knot is chosen from the options as they were read, and the sheet and the picture are both
-  given that knot and those sizes. Nothing is saved for a refused design, and the sheet isn't begun
-  unless a picture that you asked for has been saved.
+  given that knot and those sizes. Nothing is saved for a refused design, and if you asked for a
+  picture, the sheet isn't begun until a save has succeeded.
 
 The proofs stop there: they don't cover reading the options, or turning a knot into words and SVG.
 
@@ -61,6 +62,7 @@ The proofs stop there: they don't cover reading the options, or turning a knot i
 - The picture. A script works the instructions out again from the SVG, and compares them. It also
   checks that the band is in proportion and isn't cut off, and that each pin touches the inside of
   its bight and overlaps no cord. It reads coordinates, and doesn't render them.
+- That what's saved is the picture, under the name that you gave.
 - Reading the options, the wording of the refusals, and the exit codes.
 
 In the sheet and the picture, overflow is checked at run time, and that they don't crash is only
