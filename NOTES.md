@@ -1,20 +1,7 @@
 # Notes
 
 ## Open questions
-- **How tight is too tight?** SPEC.md gives no figure. The cord is taken to be round and hard, and a
-  plain weave of such cord jams when neighbouring strands are √3 thicknesses apart, centre to
-  centre. The leads also have to fit side by side across the band, and so do two strands for each
-  bight round the handle. Anything closer is refused, though a soft cord might squash into it. The
-  figures come from geometry, and haven't been tried with real rope.
-- **Should the pins get room too?** They're taken to have no thickness, since they come out before
-  the knot is drawn up. The fullest steep knots leave next to no gap for them.
-- **Should there be room to double the knot?** Sailors often follow the cord round a second or a
-  third time. SPEC.md doesn't ask for that, so a design is for one ply.
-- **Is the slack enough?** Once the curves are allowed for, the length to cut leaves about 4% to 12%
-  of slack, besides the tails. Someone who ties very loosely may want more.
-- **Should a knot too large to tie be refused?** SPEC.md sets no limit, so none is. With millions of
-  bights, choosing takes from seconds to over a minute, and the picture needs about 2 GB of memory
-  for each million.
+None.
 
 ## Rules that must always hold
 1. One cord ties the whole knot: its leads and bights have no common factor, and it goes round
@@ -24,9 +11,22 @@
 4. Each crossing is in the instructions exactly once.
 5. I'm never given a design that's too tight for my cord, and never turned away if one would fit.
 6. The picture shows the knot that the instructions tie.
+7. I'm never given more plies than have room, and never turned away if they'd fit. If I'm told that
+   some number fits, asking for it works, and one more doesn't.
+8. A strand's plies go over and under together, never cross each other, and stay within my band's
+   width.
+9. The length to cut is enough for every ply and both tails.
 
 ## Other rules
 - A knot has at least 3 leads, since a braid needs three strands, and at least 2 bights.
+- With one ply, neighbouring parallel strands are at least √3 thicknesses apart, middle to middle.
+  The leads also fit side by side across the band, and so do two strands for each bight round the
+  handle.
+- With N plies, from 2, the only limit is that those strands are at least N + 1 thicknesses apart.
+  The middle of a strand spans the band's width less N thicknesses.
+- Pins get no room.
+- Counts that share a factor are refused for that, even if they're too tight as well. If no number
+  of plies fits, `--plies most` is refused as one ply is.
 - Of two knots with equally many crossings, the one with fewer leads is chosen.
 - A length is from 0.001 to 100,000 mm, with at most three decimal places, so that the test for room
   is exact. Nothing else limits a knot's size: the sheet grows with its crossings, and the picture,
@@ -34,15 +34,19 @@
 - The band's width is measured to the outside of the cord. Room round the handle is measured along
   the middle of a cord that lies on it. That's rounded down, so a knot with less than 0.002 mm to
   spare in the whole turn may count as too tight.
-- The length to cut is a tenth more than straight passes would take in a weave two cords deep, plus
-  a tail of 30 thicknesses at each end, rounded up to 0.1 m. The curves round the pins can use about
-  half of that tenth.
+- The length to cut is a tenth more than the straight passes of all the plies would take in a weave
+  two cords deep, plus a tail of 30 thicknesses at each end, rounded up once to 0.1 m. The curves
+  round the pins can use about half of that tenth.
+- Only the first ply goes round the pins, and the others lie below it, so the rings are the band's
+  width less N + 1 thicknesses apart. The sheet lists and counts the first ply's passes and crossings.
 - A distance between pins is given to 0.1 mm, or more finely if stepping it off all the way round
   would miss by more than a quarter of that distance.
 - No design is refused for being too loose.
 - In the finished knot, the first pass is on top at its first crossing.
-- In the picture, a pin touches the inside of its bight. In a narrow bight, that puts it further
-  from the edge than the sheet does.
+- In the picture of one ply, a pin touches the inside of its bight. In a narrow bight, that puts it
+  further from the edge than the sheet does.
+- The picture of several plies has the pins' names but no pins, and one number for each pass. Ply 1
+  is nearest the top edge, and the caption says how to tell it from the others.
 - The picture is saved only with `--svg`, and replaces any file of that name. It's in proportion,
   but isn't a full-size template. If the design is refused, nothing is saved, and if the picture
-  can't be saved, no instructions are printed.
+  can't be saved, no instructions are printed. It isn't refused for being sent to the sheet's own file.
