@@ -14,6 +14,8 @@ expect counts(tiller, Wish { leads: 9, bights: 13 }) fails :too_tight
 expect counts(tiller, Wish { leads: 20 }) fails :too_tight
 expect counts(Measurements { ..tiller, width: 10 }) fails :too_tight
 expect counts(Measurements { ..tiller, cord: 50 }) fails :too_tight
+expect counts(Measurements { ..tiller, plies: 2 }) == (5, 6)
+expect counts(Measurements { ..tiller, plies: 3 }) == (3, 5)
 
 test "a tie goes to the knot with fewer leads" {
   sizes = Measurements { diameter: 20, width: 32, cord: 4 }
@@ -38,6 +40,7 @@ test "matches a search of every pair of counts" {
     diameter: each(0.5, 8, 19, 32, 45.5),
     width: each(3, 12, 17, 25, 40, 90),
     cord: each(3, 4, 6.35),
+    plies: each(1..=5),
   }
 
   compare_with_search(sizes, Wish {})

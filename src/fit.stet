@@ -6,7 +6,12 @@ import ./knot { Bights, Leads, max_count }
 // Millimetres. The limit of 100 metres keeps the exact test in `has_room` within an i128.
 pub type Length = Decimal(3) where 0 < it <= 100_000, "must be above 0 and at most 100000 mm"
 
-pub data Measurements { diameter: Length, width: Length, cord: Length }
+pub const max_plies = 5
+
+// How many cords lie side by side in each strand.
+pub type Plies = Int where 1 <= it <= max_plies
+
+pub data Measurements { diameter: Length, width: Length, cord: Length, plies: Plies = 1 }
 
 // Once round the handle, in micrometres, along the middle of a cord that lies on it. That's where
 // the weave is most crowded. It's rounded down, so that it never overstates the room.
@@ -20,12 +25,12 @@ pub fn Measurements.girth(self) -> Int {
   (@diameter.units + @cord.units) * 3_141_592_653 / 1_000_000_000
 }
 
-// From the middle of the cord at one edge to its middle at the other, in micrometres.
+// From the middle of a strand at one edge to its middle at the other, in micrometres.
 pub fn Measurements.span(self) -> Int {
-  // With half a cord beyond each end, it makes up the band's width.
-  claim result + @cord.units == @width.units
+  // With half a strand beyond each end, it makes up the band's width.
+  claim result + @plies * @cord.units == @width.units
 
-  @width.units - @cord.units
+  @width.units - @plies * @cord.units
 }
 
 // Parallel strands repeat every `girth / bights` round the band, and every `2 * span / (leads - 1)`
@@ -34,14 +39,22 @@ pub fn Measurements.span(self) -> Int {
 //
 // Midway between crossings, the strands that run both ways are all at one depth, p / 2 and q / 2
 // apart. Each of those has to be a thickness too, which is what limits a steep or a shallow weave.
+//
+// Strands of several plies lap over each other, so they have just one limit: parallel ones are a
+// thickness further apart than they are wide.
 pub spec fn strands_are_clear(sizes: Measurements, leads: Int, bights: Int) -> Bool {
   along = sizes.cord.units * bights * 2 * sizes.span()
   across = sizes.cord.units * (leads - 1) * sizes.girth()
   room = sizes.girth() * 2 * sizes.span()
-  sizes.span() > 0
-    and 3 * (along * along + across * across) <= room * room
-    and 2 * sizes.cord.units * bights <= sizes.girth()
-    and sizes.cord.units * (leads - 1) <= sizes.span()
+  if sizes.plies == 1 {
+    sizes.span() > 0
+      and 3 * (along * along + across * across) <= room * room
+      and 2 * sizes.cord.units * bights <= sizes.girth()
+      and sizes.cord.units * (leads - 1) <= sizes.span()
+  } else {
+    sizes.span() > 0
+      and (sizes.plies + 1) * (sizes.plies + 1) * (along * along + across * across) <= room * room
+  }
 }
 
 pub fn Measurements.has_room(self, leads: Leads, bights: Bights) -> Bool {
@@ -53,16 +66,23 @@ pub fn Measurements.has_room(self, leads: Leads, bights: Bights) -> Bool {
   claim if result { leads * @cord.units <= @width.units }
   claim if result { 2 * bights * @cord.units <= @girth() }
 
+  // Nor do the plies of the strands that run one way fill a turn of the handle, or the band.
+  claim if result { bights * @plies * @cord.units < @girth() }
+  claim if result { (leads + 1) * @plies * @cord.units < 2 * @width.units }
+
   proof clear_strands_are_few(self, leads, bights)
   cord_along = @cord.units * bights
   cord_across = @cord.units * (leads - 1)
+
+  // Several plies that fail this would fail their own test too, which might overflow.
   if 2 * cord_along > @girth() or cord_across > @span() { return false }
 
   along = i128(cord_along * 2 * @span())
   across = i128(cord_across * @girth())
   room = i128(@girth() * 2 * @span())
   prove 0 <= along <= room and 0 <= across <= room and room < 1 << 57
-  3 * (along * along + across * across) <= room * room
+  least_gap_squared = if @plies == 1 { 3 } else { (@plies + 1) * (@plies + 1) }
+  i128(least_gap_squared) * (along * along + across * across) <= room * room
 }
 
 // Taking away leads or bights never makes a weave too tight.

@@ -16,6 +16,18 @@ expect not Measurements { ..tiller, width: 39.999 }.has_room(10, 3)
 expect Measurements { ..tiller, diameter: 31.651 }.has_room(3, 14)
 expect not Measurements { ..tiller, diameter: 31.65 }.has_room(3, 14)
 
+// Three plies need their strands four thicknesses apart.
+expect Measurements { ..tiller, width: 50.9, plies: 3 }.has_room(5, 4)
+expect not Measurements { ..tiller, width: 50.8, plies: 3 }.has_room(5, 4)
+expect not Measurements { ..tiller, width: each(19, 20, 21), plies: 5 }.has_room(3, 2)
+
+test "strands of two plies may be exactly three thicknesses apart" {
+  // They repeat every 20 mm round the handle and every 15 mm across it, so they're 12 mm apart.
+  sizes = Measurements { diameter: 21.465, width: 23, cord: 4, plies: 2 }
+  expect sizes.girth() == 80_000 and sizes.has_room(3, 4)
+  expect not Measurements { ..sizes, width: 22.999 }.has_room(3, 4)
+}
+
 test "agrees with the gap between strands, found by trigonometry" {
   leads = each(3..14)
   bights = each(2..20)
@@ -33,8 +45,10 @@ fn to_spare(sizes: Measurements, leads: Int, bights: Int, shortfall: F64 = 0.0) 
   cord = F64(sizes.cord.units)
   radius = F64(sizes.diameter.units) / 2.0 + cord / 2.0
   pitch = (2.0 * pi * radius - shortfall) / F64(bights)
-  row_gap = (F64(sizes.width.units) - cord) / F64(leads - 1)
+  plies = F64(sizes.plies)
+  row_gap = (F64(sizes.width.units) - plies * cord) / F64(leads - 1)
   parallel_gap = pitch * row_gap.atan2(pitch / 2.0).sin()
+  if sizes.plies > 1 { return parallel_gap / cord - (plies + 1.0) }
   min(parallel_gap / cord - 3.0.sqrt(), min(pitch / 2.0, row_gap) / cord - 1.0)
 }
 
@@ -72,6 +86,7 @@ test "runs out of room where trigonometry does, from thread on a needle to rope 
     diameter: each(0.8, 7, 32, 101.6, 600),
     width: each(2, 12.7, 40, 900),
     cord: each(0.05, 0.9, 2.5, 3.999, 4, 6.35, 24),
+    plies: each(1..=5),
   }
 
   for count in [3, 4, 9, 50, 700] { check_limits(sizes, count, count - 1) }
@@ -82,6 +97,7 @@ test "runs out of room where trigonometry does, at the ends of the ranges" {
     diameter: each(0.001, 100_000),
     width: each(0.001, 0.003, 100_000),
     cord: each(0.001, 30_000, 100_000),
+    plies: each(1..=5),
   }
 
   check_limits(sizes, each(min_leads, max_count), each(min_bights, max_count))
