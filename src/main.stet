@@ -4,7 +4,7 @@ import cli
 import io
 import system
 import ./design { Refusal, Wish }
-import ./fit { Length, Measurements }
+import ./fit { Length, Measurements, Plies }
 import ./knot { Bights, Knot, Leads }
 import ./picture
 import ./sheet
@@ -16,6 +16,7 @@ data Options {
   cord: Length,      // the cord's thickness
   leads: Leads?,     // use this many strands across the band
   bights: Bights?,   // use this many scallops along each edge
+  plies: Plies = 1,  // lay this many cords side by side
   svg: cli.File?,    // save a picture of the knot, unrolled
 }
 
@@ -65,7 +66,13 @@ claim before sheet.write(_, _, _) {
 
 fn main() -> u8 {
   options = cli.read<Options>("collar") catch e { return cli.report(e) }
-  sizes = Measurements { diameter: options.diameter, width: options.width, cord: options.cord }
+  sizes = Measurements {
+    diameter: options.diameter,
+    width: options.width,
+    cord: options.cord,
+    plies: options.plies,
+  }
+
   wish = Wish { leads: options.leads, bights: options.bights }
   knot = design.choose(sizes, wish) catch refusal {
     return io.report(1, "collar: {system.unquoted_line(explain(refusal, wish))}")

@@ -31,11 +31,12 @@ pub fn draw(sizes: Measurements, knot: Knot) -> Text {
   page_width = max(layout.width, caption_width) + 2.0 * side_margin
   page_height = top_margin + layout.height + bottom_margin
   page_left = middle - page_width / 2.0
+  title = sheet.title(knot, sizes.plies)
   svg: Html = """
     <svg xmlns="http://www.w3.org/2000/svg"
       viewBox="{pair(page_left, -top_margin)} {pair(page_width, page_height)}"
       font-family="sans-serif" font-size="13" text-anchor="middle" fill="#33291f">
-    <title>{sheet.title(knot)}</title>
+    <title>{title}</title>
     <defs>
     <rect id="handle" x="{number(left)}" y="{-thickness}"
       width="{number(layout.width)}" height="{number(layout.height + 2.0 * thickness)}"/>
@@ -53,7 +54,7 @@ pub fn draw(sizes: Measurements, knot: Knot) -> Text {
     <g id="numbers" font-size="11" font-weight="bold">
     {List.filled_by(knot.passes(), pass => layout.pass_number(pass))}</g>
     <g transform="translate({number(middle)})">
-    <text y="-88" font-size="22" font-weight="bold">{sheet.title(knot)}</text>
+    <text y="-88" font-size="22" font-weight="bold">{title}</text>
     <text y="-66">{sheet.subtitle(sizes)}</text>
     <text y="{number(layout.height + 72.0)}">Start at T1 and work to the right. Each pass is numbered near its start.</text>
     <text y="{number(layout.height + 90.0)}">The right edge joins the left.</text>

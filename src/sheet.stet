@@ -1,6 +1,6 @@
 // The tying instructions, as text.
 import math { pi }
-import ./fit { Measurements }
+import ./fit { Measurements, Plies }
 import ./knot { Knot, Pin }
 import ./tucks
 
@@ -10,7 +10,10 @@ const tail_thicknesses = 30.0
 // A knot is tied loose and then drawn up.
 const slack = 1.1
 
-pub fn title(knot: Knot) -> Text { "Turk's head: {knot.leads} leads, {knot.bights} bights" }
+pub fn title(knot: Knot, plies: Plies) -> Text {
+  name = "Turk's head: {knot.leads} leads, {knot.bights} bights"
+  if plies == 1 { name } else { "{name}, {plies} plies" }
+}
 
 pub fn subtitle(sizes: Measurements) -> Text {
   "Handle {sizes.diameter.text().without_trailing_zeros()} mm, "
@@ -29,18 +32,33 @@ pub fn pin_name(pin: Pin) -> Text {
 pub fn write<E>(sizes: Measurements, knot: Knot, print: fn(Str) fails E) {
   print(preface(sizes, knot))
   for pass in 0..knot.passes() { print(pass_line(knot, pass)) }
-  print("\nThe ends meet at T1. Pull the pins, work out the slack, and hide the ends.")
+  print("\nThe ends meet at T1. {finish(sizes.plies)}")
+}
+
+fn finish(plies: Plies) -> Text {
+  if plies == 1 {
+    return "Pull the pins, work out the slack, and hide the ends."
+  }
+
+  var text = "That is ply 1. Pull the pins, and go on with the same end.\n\n"
+  for ply in 2..=plies {
+    text.add("Ply {ply}  follow ply {ply - 1} round to T1, ")
+    text.add("just below it, over and under the same strands\n")
+  }
+
+  text + "\nWork out the slack, and hide the ends."
 }
 
 fn preface(sizes: Measurements, knot: Knot) -> Text {
   metres = (cut_length(sizes, knot) / 100.0).ceil() / 10.0
   pin_gap = pi * millimetres(sizes.diameter.units) / F64(knot.bights)
 
-  // The cord goes round the outside of the pins, so they stand a thickness in from each edge.
-  ring_gap = millimetres(sizes.width.units - 2 * sizes.cord.units)
+  // The first ply goes round the outside of the pins, and the others lie below it. So there's one
+  // thickness above the top ring, and one for each ply below the bottom ring.
+  ring_gap = millimetres(sizes.width.units - (sizes.plies + 1) * sizes.cord.units)
   alignment = if knot.leads % 2 == 0 { "straight below T1" } else { "midway between T1 and T2" }
   """
-    {title(knot)}
+    {title(knot, sizes.plies)}
     {subtitle(sizes)}
     {knot.passes()} passes, {knot.crossings()} crossings
     Cut about {metres.to_fixed(1)} m of cord, which allows for slack and two tails.
@@ -92,8 +110,8 @@ fn cut_length(sizes: Measurements, knot: Knot) -> F64 {
   cord = millimetres(sizes.cord.units)
   along = pi * (millimetres(sizes.diameter.units) + 2.0 * cord) / F64(2 * knot.bights)
   across = millimetres(sizes.span()) / F64(knot.leads)
-  woven = along.hypot(across).hypot(cord) * F64(knot.passes() * knot.leads)
-  woven * slack + 2.0 * tail_thicknesses * cord
+  one_ply = along.hypot(across).hypot(cord) * F64(knot.passes() * knot.leads)
+  one_ply * F64(sizes.plies) * slack + 2.0 * tail_thicknesses * cord
 }
 
 fn millimetres(micrometres: Int) -> F64 { F64(micrometres) / 1000.0 }

@@ -33,9 +33,11 @@ fn figure(text: Str, words: Str) -> F64 {
 
 data Sample { sizes: Measurements, knot: Knot, diameter: F64, width: F64, cord: F64 }
 
+fn Sample.plies(self) -> F64 { F64(@sizes.plies) }
+
 // Designs that fit, from thread to a hawser, with their sizes in millimetres. Only the long ones
 // would show a shortfall that rounding up hides in the rest.
-fn samples() -> List<Sample> {
+fn samples(plies: Plies) -> List<Sample> {
   handles = [
     Measurements { diameter: 3, width: 9.5, cord: 0.4 },
     Measurements { diameter: 20, width: 24, cord: 6 },
@@ -47,7 +49,15 @@ fn samples() -> List<Sample> {
   ]
 
   var found = List<Sample>()
-  for sizes in handles {
+  for handle in handles {
+    // The handle and the band grow with the plies, so that there's always a knot that fits.
+    sizes = Measurements {
+      ..handle,
+      diameter: handle.diameter * plies,
+      width: handle.width * plies,
+      plies,
+    }
+
     diameter = F64(sizes.diameter.units) / 1000.0
     width = F64(sizes.width.units) / 1000.0
     cord = F64(sizes.cord.units) / 1000.0
@@ -99,29 +109,30 @@ fn Sample.finished_length(self) -> F64 {
 }
 
 test "a sailor who cuts what the sheet says has both tails and some slack, but little waste" {
-  for sample in samples() {
+  for sample in samples(1) {
     expect sample.cord_to_weave() >= 1.03 * sample.finished_length()
     expect sample.cord_to_weave() <= 1.15 * sample.finished_length() + 100.0
   }
 }
 
 test "the length to cut is a tenth more than straight passes take, plus tails, rounded up" {
-  for sample in samples() {
+  for sample in samples(each(1..=5)) {
     Sample { knot, diameter, width, cord, .. } = sample
     round_handle = F64(knot.leads) * pi * (diameter + 2.0 * cord)
-    across_band = F64(2 * knot.bights) * (width - cord)
+    across_band = F64(2 * knot.bights) * (width - sample.plies() * cord)
     up_and_down = F64(2 * knot.bights * knot.leads) * cord
-    with_slack = 1.1 * round_handle.hypot(across_band).hypot(up_and_down)
+    with_slack = 1.1 * sample.plies() * round_handle.hypot(across_band).hypot(up_and_down)
     expect with_slack <= sample.cord_to_weave() < with_slack + 100.0
   }
 }
 
 test "the pins go once round the handle, and cord outside them makes up the band's width" {
-  for sample in samples() {
+  for sample in samples(each(1..=5)) {
     pins = sample.figure_after("two rings of")
     expect pins == F64(sample.knot.bights)
     expect (sample.figure_after("a pin every") - pi * sample.diameter / pins).abs() <= 0.05
-    expect (sample.figure_after("pins,") + 2.0 * sample.cord - sample.width).abs() <= 0.05
+    outside = sample.cord + sample.plies() * sample.cord
+    expect (sample.figure_after("pins,") + outside - sample.width).abs() <= 0.05
   }
 }
 
