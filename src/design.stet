@@ -1,5 +1,5 @@
 // Chooses the knot for a handle.
-import ./fit { Measurements, fewer_strands_are_clear, strands_are_clear }
+import ./fit { Measurements, Plies, fewer_strands_are_clear, max_plies, strands_are_clear }
 import ./knot { Bights, Knot, Leads, max_count, min_bights, min_leads }
 
 // The counts that the sailor insists on, if any.
@@ -14,6 +14,12 @@ pub spec fn is_candidate(sizes: Measurements, wish: Wish, leads: Int, bights: In
     and strands_are_clear(sizes, leads, bights)
 }
 
+pub spec fn some_knot_fits(sizes: Measurements, wish: Wish) -> Bool {
+  any leads: Int {
+    any bights: Int { is_candidate(sizes, wish, leads, bights) }
+  }
+}
+
 // Returns the single-cord knot with the most crossings that has room, since that covers the handle
 // best. A tie goes to the one with fewer leads.
 pub fn choose(sizes: Measurements, wish: Wish) -> Knot {
@@ -21,6 +27,7 @@ pub fn choose(sizes: Measurements, wish: Wish) -> Knot {
   claim never panics
   claim terminates
 
+  claim succeeds == some_knot_fits(sizes, wish)
   claim if succeeds { is_candidate(sizes, wish, result.leads, result.bights) }
 
   // It only refuses if nothing would fit, and nothing that would fit is fuller than its answer.
@@ -55,6 +62,25 @@ pub fn choose(sizes: Measurements, wish: Wish) -> Knot {
 
   (leads, bights) = fullest_counts(sizes, wish) else fail Refusal.too_tight
   Knot.of(leads, bights) else panic("the search skips counts with a common factor")
+}
+
+// The most plies that `choose` would accept in place of those in `sizes`, or none if even one is
+// refused.
+pub fn most_plies(sizes: Measurements, wish: Wish) -> Plies? {
+  claim never panics
+  claim terminates
+
+  // That many fit, and so do fewer, but no more do.
+  claim every plies: Plies {
+    some_knot_fits(Measurements { ..sizes, plies }, wish)
+      == (result is some(most) and plies <= most)
+  }
+
+  for plies in reverse 1..max_plies + 1 {
+    if fullest_counts(Measurements { ..sizes, plies }, wish) is not none { return plies }
+  }
+
+  none
 }
 
 fn fullest_counts(sizes: Measurements, wish: Wish) -> (Leads, Bights)? {

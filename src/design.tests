@@ -17,6 +17,12 @@ expect counts(Measurements { ..tiller, cord: 50 }) fails :too_tight
 expect counts(Measurements { ..tiller, plies: 2 }) == (5, 6)
 expect counts(Measurements { ..tiller, plies: 3 }) == (3, 5)
 
+expect most_plies(Measurements { ..tiller, plies: each(1..=5) }, Wish {}) == 4
+expect most_plies(tiller, Wish { leads: 9 }) == 1
+expect most_plies(Measurements { ..tiller, cord: 1 }, Wish {}) == 5
+expect most_plies(Measurements { ..tiller, width: 10 }, Wish {}) is none
+expect most_plies(tiller, Wish { leads: 4, bights: 2 }) is none
+
 test "a tie goes to the knot with fewer leads" {
   sizes = Measurements { diameter: 20, width: 32, cord: 4 }
   expect choose(sizes, Wish { leads: 7, bights: 6 }).crossings() == 36

@@ -24,14 +24,22 @@ Options is cli.Cli {
   diameter as "-d --diameter MM", width as "-w --width MM", cord as "-c --cord MM"
 }
 
-fn explain(refusal: Refusal, wish: Wish) -> Text {
+fn explain(refusal: Refusal, sizes: Measurements, wish: Wish) -> Text {
   match refusal {
     :needs_cords(cords) =>
       "the leads and bights share a factor of {cords}, so that knot takes {cords} cords, not one"
     :too_tight if wish == Wish {} =>
       "too tight: no braid of this cord fits. Try a thinner cord or a wider band"
+        + plies_advice(sizes, wish)
     :too_tight => "too tight for this cord. Try other leads or bights, or a thinner cord"
+      + plies_advice(sizes, wish)
   }
+}
+
+// Ends the message for a design that's too tight. Any plies that fit are fewer than were asked for.
+fn plies_advice(sizes: Measurements, wish: Wish) -> Text {
+  most = design.most_plies(sizes, wish) else return ""
+  ". At most {most.with_noun("ply fits", "plies fit")}"
 }
 
 fn write_design(sizes: Measurements, knot: Knot, svg: Path?) {
@@ -75,7 +83,7 @@ fn main() -> u8 {
 
   wish = Wish { leads: options.leads, bights: options.bights }
   knot = design.choose(sizes, wish) catch refusal {
-    return io.report(1, "collar: {system.unquoted_line(explain(refusal, wish))}")
+    return io.report(1, "collar: {system.unquoted_line(explain(refusal, sizes, wish))}")
   }
 
   write_design(sizes, knot, options.svg?.path()) catch e { return io.report(3, "collar: {e}") }

@@ -230,3 +230,23 @@ test "six plies are a mistake in the options" with scenarios {
     expect outcome.exit_code == 2 and outcome.stdout == "" and outcome.stderr.contains("plies")
   })
 }
+
+test "a refusal says how many plies would fit" with scenarios {
+  other_counts = "too tight for this cord. Try other leads or bights, or a thinner cord"
+  no_braid = "too tight: no braid of this cord fits. Try a thinner cord or a wider band"
+  with_tool(() => {
+    expect run_command("-d 32 -w 50.8 -c 4 --leads 5 --bights 4 --plies 3")
+      == refused("{other_counts}. At most 2 plies fit")
+    expect run_command("-d 20 -w 24 -c 6 --leads 3 --bights 4 --plies 4")
+      == refused("{other_counts}. At most 1 ply fits")
+    expect run_command("-d 32 -w 40 -c 4 --plies 5") == refused("{no_braid}. At most 4 plies fit")
+    expect run_command("-d 32 -w 10 -c 4 --plies 2") == refused(no_braid)
+  })
+}
+
+test "counts that share a factor are refused for that, however many plies" with scenarios {
+  with_tool(() => {
+    expect run_command("-d 32 -w 40 -c 4 --leads 4 --bights 6 --plies 5")
+      == refused("the leads and bights share a factor of 2, so that knot takes 2 cords, not one")
+  })
+}
