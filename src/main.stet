@@ -9,19 +9,51 @@ import ./knot { Bights, Knot, Leads }
 import ./picture
 import ./sheet
 
+type PliesWanted = exactly(Plies) | most
+
+PliesWanted is Shown {
+  fn text(self) -> Text {
+    match self {
+      :exactly(plies) => "{plies}"
+      :most => "most"
+    }
+  }
+}
+
+PliesWanted is FromText {
+  misfit = "must be 1 to 5, or most"
+
+  fn read(text: Str) -> PliesWanted? {
+    if text == "most" { :most } else { :exactly(try Plies.of(try text.to_int())) }
+  }
+}
+
 // Designs a Turk's head to fit a handle, and prints how to tie it.
 data Options {
-  diameter: Length,  // the handle's diameter
-  width: Length,     // the band's width, along the handle
-  cord: Length,      // the cord's thickness
-  leads: Leads?,     // use this many strands across the band
-  bights: Bights?,   // use this many scallops along each edge
-  plies: Plies = 1,  // lay this many cords side by side
-  svg: cli.File?,    // save a picture of the knot, unrolled
+  diameter: Length,                  // the handle's diameter
+  width: Length,                     // the band's width, along the handle
+  cord: Length,                      // the cord's thickness
+  leads: Leads?,                     // use this many strands across the band
+  bights: Bights?,                   // use this many scallops along each edge
+  plies: PliesWanted = :exactly(1),  // cords side by side in each strand: 1 to 5, or most
+  svg: cli.File?,                    // save a picture of the knot, unrolled
 }
 
 Options is cli.Cli {
-  diameter as "-d --diameter MM", width as "-w --width MM", cord as "-c --cord MM"
+  diameter as "-d --diameter MM",
+  width as "-w --width MM",
+  cord as "-c --cord MM",
+  plies as "--plies N"
+}
+
+fn Options.measurements(self, wish: Wish) -> Measurements {
+  one_ply = Measurements { diameter: @diameter, width: @width, cord: @cord }
+  plies: Plies = match @plies {
+    :exactly(count) => count
+    :most => design.most_plies(one_ply, wish) else 1  // If none fit, it's refused as one ply is.
+  }
+
+  Measurements { ..one_ply, plies }
 }
 
 fn explain(refusal: Refusal, sizes: Measurements, wish: Wish) -> Text {
@@ -58,6 +90,16 @@ claim before design.choose(sizes, wish) {
   }
 }
 
+// It has the plies that he asked for.
+claim before design.choose(sizes, wish) {
+  any cli.read<Options>(_) returned options {
+    match options.plies {
+      :exactly(count) => sizes.plies == count
+      :most => sizes.plies == (design.most_plies(sizes, wish) else 1)
+    }
+  }
+}
+
 // The picture and the sheet are both given that one knot.
 claim before design.choose(_, _) { not design.choose called }
 claim before picture.draw(sizes, knot) { design.choose(sizes) returned knot }
@@ -74,14 +116,8 @@ claim before sheet.write(_, _, _) {
 
 fn main() -> u8 {
   options = cli.read<Options>("collar") catch e { return cli.report(e) }
-  sizes = Measurements {
-    diameter: options.diameter,
-    width: options.width,
-    cord: options.cord,
-    plies: options.plies,
-  }
-
   wish = Wish { leads: options.leads, bights: options.bights }
+  sizes = options.measurements(wish)
   knot = design.choose(sizes, wish) catch refusal {
     return io.report(1, "collar: {system.unquoted_line(explain(refusal, sizes, wish))}")
   }

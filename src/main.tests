@@ -94,6 +94,7 @@ test "a bad number is a mistake in the options" with scenarios {
     "--plies -2",
     "--plies 2.5",
     "--plies two",
+    "--plies Most",
     "--plies=",
     "--plies",
   )
@@ -248,5 +249,106 @@ test "counts that share a factor are refused for that, however many plies" with 
   with_tool(() => {
     expect run_command("-d 32 -w 40 -c 4 --leads 4 --bights 6 --plies 5")
       == refused("the leads and bights share a factor of 2, so that knot takes 2 cords, not one")
+  })
+}
+
+test "the most plies may only just fit" with scenarios {
+  printed = """
+    Turk's head: 5 leads, 4 bights, 3 plies
+    Handle 32 mm, band 50.9 mm, cord 4 mm
+    8 passes, 16 crossings
+    Cut about 2.7 m of cord, which allows for slack and two tails.
+
+    Set two rings of 4 pins, 34.9 mm apart, with a pin every 25.1 mm.
+    Hold the handle upright, and number the pins from left to right:
+    T1 to T4 at the top, and B1 to B4 at the bottom. B1 is midway between T1 and T2.
+
+    Make one end fast at T1. Each pass slants right by 2.5 pin spaces,
+    and then goes round the outside of its pin. Count only cord that is already
+    laid: "under 2" means under the next two strands that you meet.
+
+    Pass 1  T1 to B3  free run
+    Pass 2  B3 to T2  under 1
+    Pass 3  T2 to B4  under 1
+    Pass 4  B4 to T3  over 1, under 1
+    Pass 5  T3 to B1  over 1, under 1
+    Pass 6  B1 to T4  under 1, over 1, under 1
+    Pass 7  T4 to B2  under 1, over 1, under 1
+    Pass 8  B2 to T1  over 1, under 1, over 1, under 1
+
+    The ends meet at T1. That is ply 1. Pull the pins, and go on with the same end.
+
+    Ply 2  follow ply 1 round to T1, just below it, over and under the same strands
+    Ply 3  follow ply 2 round to T1, just below it, over and under the same strands
+
+    Work out the slack, and hide the ends.
+
+    """
+  with_tool(() => {
+    expect run_command("-d 32 -w 50.9 -c 4 --leads 5 --bights 4 --plies most")
+      == CommandResult { stdout: printed }
+  })
+}
+
+test "the most plies are never more than five" with scenarios {
+  printed = """
+    Turk's head: 4 leads, 3 bights, 5 plies
+    Handle 40 mm, band 60 mm, cord 2 mm
+    6 passes, 9 crossings
+    Cut about 3.6 m of cord, which allows for slack and two tails.
+
+    Set two rings of 3 pins, 48.0 mm apart, with a pin every 41.9 mm.
+    Hold the handle upright, and number the pins from left to right:
+    T1 to T3 at the top, and B1 to B3 at the bottom. B1 is straight below T1.
+
+    Make one end fast at T1. Each pass slants right by 2 pin spaces,
+    and then goes round the outside of its pin. Count only cord that is already
+    laid: "under 2" means under the next two strands that you meet.
+
+    Pass 1  T1 to B3  free run
+    Pass 2  B3 to T2  under 1
+    Pass 3  T2 to B1  over 1
+    Pass 4  B1 to T3  over 1, under 1
+    Pass 5  T3 to B2  under 1, over 1
+    Pass 6  B2 to T1  under 1, over 1, under 1
+
+    The ends meet at T1. That is ply 1. Pull the pins, and go on with the same end.
+
+    Ply 2  follow ply 1 round to T1, just below it, over and under the same strands
+    Ply 3  follow ply 2 round to T1, just below it, over and under the same strands
+    Ply 4  follow ply 3 round to T1, just below it, over and under the same strands
+    Ply 5  follow ply 4 round to T1, just below it, over and under the same strands
+
+    Work out the slack, and hide the ends.
+
+    """
+  with_tool(() => {
+    expect run_command("-d 40 -w 60 -c 2 --leads 4 --bights 3 --plies most")
+      == CommandResult { stdout: printed }
+  })
+}
+
+test "the most plies may be one" with scenarios {
+  with_tool(() => {
+    expect run_command("-d 20 -w 24 -c 6 --leads 3 --bights 4 --plies most")
+      == CommandResult { stdout: three_by_four }
+  })
+}
+
+test "the most plies, and a refusal's advice, agree with trying each number" with scenarios {
+  counts = each("", "--leads 4", "--bights 6", "--leads 5 --bights 4", "--leads 4 --bights 2")
+  options = "-d {each(2, 12, 32)} -w {each(10, 16, 30, 90)} -c 4 {counts}"
+  with_tool(() => {
+    outcomes = List.filled_by(5, at => run_command("{options} --plies {at + 1}"))
+    most = outcomes.count(outcome => outcome.exit_code == 0)
+    expect run_command("{options} --plies most") == outcomes[max(most, 1) - 1]
+    for outcome in outcomes[most..] {
+      expect outcome.exit_code == 1
+      expect if most == 0 {
+        outcome == outcomes[0]
+      } else {
+        outcome.stderr.contains("At most {most} ")
+      }
+    }
   })
 }

@@ -34,6 +34,8 @@ fi
 
 expect_exit 0 "$PROGRAM" --help
 expect_text out usage
+expect_text out '--plies'
+expect_text out '1 to 5, or most'
 
 # The largest handle in the finest cord. Its sheet is too long to wait for, so this reads the top.
 "$PROGRAM" -d 100000 -w 100000 -c 0.001 --leads 3 --bights 157079633 2> err | head -n 14 > out
