@@ -1,5 +1,7 @@
+import ./crowded
 import ./design
 import ./knot { Bights, Leads }
+import ./strand { Strand }
 
 const tiller = Measurements { diameter: 32, width: 40, cord: 4 }
 
@@ -112,6 +114,29 @@ test "a sailor who cuts what the sheet says has both tails and some slack, but l
   for sample in samples(1) {
     expect sample.cord_to_weave() >= 1.03 * sample.finished_length()
     expect sample.cord_to_weave() <= 1.15 * sample.finished_length() + 100.0
+  }
+}
+
+// The cord in a finished knot of several plies, in thicknesses.
+fn plied_length(sizes: Measurements, knot: Knot) -> F64 {
+  // The middle of the weave is half a cord further out than the picture's band.
+  at_depth = Measurements { ..sizes, diameter: sizes.diameter + sizes.cord }
+  flat = Strand.new(at_depth, knot, 1.0).length()
+
+  // At worst, a ply lies level across a strand, and dives through a gap of one thickness before the
+  // next. It bends round the nearest cord of each, which are two thicknesses apart.
+  dive = 2.0 * 3.0.atan2(4.0) + 1.0 - 2.0
+  one_ply = (flat + dive * F64(knot.leads - 1)) * F64(knot.passes())
+  one_ply * F64(sizes.plies) + F64(sizes.plies - 1)  // It steps down from each ply to the next.
+}
+
+test "the length to cut is enough for every ply and both tails, however crowded or steep" {
+  (leads, bights) = each((3, 2), (3, 100), (4, 3), (4, 101), (9, 10), (41, 2), (40, 41))
+  for (sizes, knot) in crowded.designs(each(2..=5), leads, bights) {
+    cord = F64(sizes.cord.units) / 1000.0
+    to_weave = figure(preface(sizes, knot), "Cut about") * 1000.0 - 60.0 * cord
+    needed = plied_length(sizes, knot) * cord
+    expect 1.02 * needed <= to_weave <= 1.15 * needed + 100.0
   }
 }
 
