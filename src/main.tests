@@ -352,3 +352,15 @@ test "the most plies, and a refusal's advice, agree with trying each number" wit
     }
   })
 }
+
+test "the picture of several plies has the sheet's title, and says which is ply 1" with scenarios {
+  with_tool(() => {
+    expect run_command("-d 32 -w 40 -c 4 --plies 4 --svg four.svg").exit_code == 0
+    svg = read_file("four.svg") else panic("the picture wasn't saved")
+    expect svg.contains("<title>Turk&#39;s head: 3 leads, 2 bights, 4 plies</title>")
+    expect svg.contains("Ply 1 is the red cord, nearest the top edge.")
+
+    expect run_command("-d 32 -w 40 -c 4 --plies most --svg most.svg").exit_code == 0
+    expect read_file("most.svg") == svg
+  })
+}

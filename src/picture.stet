@@ -2,10 +2,13 @@
 //
 // All the passes that run one way have the same shape, so each shape is defined once. Every pass is
 // drawn whole, and then again in just the cells where it lies on top.
+part picture_plies
+
 import markup
-import ./fit { Measurements }
-import ./knot { Knot, runs_down }
+import ./fit { Measurements, Plies }
+import ./knot { Knot, Side, runs_down }
 import ./sheet
+import ./strand { Place, Strand }
 
 // The picture is scaled so that the cord is always this thick, which leaves room for the labels.
 const thickness = 26.0
@@ -20,18 +23,26 @@ const caption_width = 480.0
 const twist_gap = 11.0
 const max_twists_per_step = 100
 
-// The origin is the middle of the cord above T1. `width` and `height` are the band's.
-data Layout { knot: Knot, width: F64, height: F64 }
+// The origin is the middle of the cord above T1. `width` is the band's, and `height` reaches the
+// middle of the lowest cord. There's a `strand` if the knot has several plies.
+data Layout { knot: Knot, width: F64, height: F64, strand: Strand? }
 
 pub fn draw(sizes: Measurements, knot: Knot) -> Text {
   scale = thickness / F64(sizes.cord.units)
-  layout = Layout { knot, width: F64(sizes.girth()) * scale, height: F64(sizes.span()) * scale }
+  layout = Layout {
+    knot,
+    width: F64(sizes.girth()) * scale,
+    height: F64(sizes.width.units - sizes.cord.units) * scale,
+    strand: if sizes.plies == 1 { none } else { Strand.new(sizes, knot, thickness) },
+  }
+
   left = layout.x(-0.5)
   middle = left + layout.width / 2.0
   page_width = max(layout.width, caption_width) + 2.0 * side_margin
   page_height = top_margin + layout.height + bottom_margin
   page_left = middle - page_width / 2.0
   title = sheet.title(knot, sizes.plies)
+  about_plies = if sizes.plies == 1 { "" } else { " {first_ply_caption}" }
   svg: Html = """
     <svg xmlns="http://www.w3.org/2000/svg"
       viewBox="{pair(page_left, -top_margin)} {pair(page_width, page_height)}"
@@ -48,7 +59,7 @@ pub fn draw(sizes: Measurements, knot: Knot) -> Text {
       width="{number(page_width)}" height="{number(page_height)}" fill="#faf6ec"/>
     <use href="#handle" fill="#4a3526"/>
     <g id="cord" clip-path="url(#band)">
-    {layout.layer("whole")}{layout.layer("overs")}</g>
+    {layout.layers()}</g>
     <g id="pins">
     {List.filled_by(knot.passes(), pass => layout.start_pin(pass))}</g>
     <g id="numbers" font-size="11" font-weight="bold">
@@ -57,7 +68,7 @@ pub fn draw(sizes: Measurements, knot: Knot) -> Text {
     <text y="-88" font-size="22" font-weight="bold">{title}</text>
     <text y="-66">{sheet.subtitle(sizes)}</text>
     <text y="{number(layout.height + 72.0)}">Start at T1 and work to the right. Each pass is numbered near its start.</text>
-    <text y="{number(layout.height + 90.0)}">The right edge joins the left.</text>
+    <text y="{number(layout.height + 90.0)}">The right edge joins the left.{about_plies}</text>
     </g>
     </svg>
 
@@ -81,6 +92,11 @@ fn Layout.y(self, pass: Int, steps: F64) -> F64 {
     @row_gap() * (steps - 0.5)
   }
 
+  @facing(pass, travelled)
+}
+
+// The height at some distance across the band from the edge where a pass starts.
+fn Layout.facing(self, pass: Int, travelled: F64) -> F64 {
   if runs_down(pass) { travelled } else { @height - travelled }
 }
 
@@ -90,30 +106,37 @@ fn shape_name(pass: Int) -> Literal {
 
 // Defines the shape of the passes that run the same way as this one, starting at column 0.
 fn Layout.shape(self, pass: Int) -> Html {
+  if @strand is some(strand) { return @plied_shape(strand, pass) }
+
   name = shape_name(pass)
-  line = @centre_line(pass)
   """
     <linearGradient id="{name}-shade" gradientUnits="userSpaceOnUse" x2="{@x(F64(@knot.leads))}">
-    {List.filled_by(@knot.leads + 1, step => @shade(pass, step))}
+    {List.filled_by(@knot.leads + 1, step => @shade(pass, step, F64(step)))}
     </linearGradient>
     <g id="{name}-whole" fill="none">
-    <path d="{line}" stroke="#21160d" stroke-width="{thickness}"/>
-    <path d="{line}" stroke-width="{thickness - 3.0}"/>
-    <path d="{line}" stroke="#fff" stroke-opacity="0.2" stroke-width="{thickness / 2.0}"/>
-    <path d="{@twists(pass)}" stroke="#21160d" stroke-opacity="0.35" stroke-width="1.3"/>
-    <path d="{line}" stroke="url(#{name}-shade)" stroke-width="{thickness}"/>
+    {cord(pass, @centre_line(pass), @twists(pass))}
     </g>
     <clipPath id="{name}-cells"><path d="{@over_cells(pass)}"/></clipPath>
     <g id="{name}-overs" clip-path="url(#{name}-cells)"><use href="#{name}-whole"/></g>
     """
 }
 
+fn cord(pass: Int, line: Str, twists: Str) -> Html {
+  """
+    <path d="{line}" stroke="#21160d" stroke-width="{thickness}"/>
+    <path d="{line}" stroke-width="{thickness - 3.0}"/>
+    <path d="{line}" stroke="#fff" stroke-opacity="0.2" stroke-width="{thickness / 2.0}"/>
+    <path d="{twists}" stroke="#21160d" stroke-opacity="0.35" stroke-width="1.3"/>
+    <path d="{line}" stroke="url(#{shape_name(pass)}-shade)" stroke-width="{thickness}"/>
+    """
+}
+
 // The cord darkens where it dives. Both passes at a pin have the same shade, so no joint shows.
-fn Layout.shade(self, pass: Int, step: Int) -> Html {
+fn Layout.shade(self, pass: Int, step: Int, steps_along: F64) -> Html {
   is_at_pin = step == 0 or step == @knot.leads
   darkness = if is_at_pin { 0.05 } else if @knot.side(pass, step) == :over { 0.0 } else { 0.5 }
   """
-    <stop offset="{F64(step) / F64(@knot.leads)}" stop-opacity="{darkness}"/>
+    <stop offset="{steps_along / F64(@knot.leads)}" stop-opacity="{darkness}"/>
     """
 }
 
@@ -128,19 +151,26 @@ fn Layout.centre_line(self, pass: Int) -> Text {
 
 // Slanting marks along a pass, like the lay of a rope.
 fn Layout.twists(self, pass: Int) -> Text {
-  per_step = (@x(1.0).hypot(@row_gap()) / twist_gap).to_int_clamped(1, max_twists_per_step)
-  slant = 55.0.to_radians()
-  reach = (thickness / 2.0 - 1.5) / slant.sin()
+  per_step = twists_per_step(@x(1.0).hypot(@row_gap()))
   var path = ""
   for mark in 0..per_step * @knot.leads {
     steps = (F64(mark) + 0.5) / F64(per_step)
-    (x, y) = (@x(steps), @y(pass, steps))
-    angle = (@y(pass, steps + 0.001) - y).atan2(@x(0.001)) + slant
-    (dx, dy) = (reach * angle.cos(), reach * angle.sin())
-    path.add("M{pair(x - dx, y - dy)} L{pair(x + dx, y + dy)} ")
+    y = @y(pass, steps)
+    path.add(twist(@x(steps), y, (@y(pass, steps + 0.001) - y).atan2(@x(0.001))))
   }
 
   path
+}
+
+fn twists_per_step(length: F64) -> Int {
+  (length / twist_gap).to_int_clamped(1, max_twists_per_step)
+}
+
+fn twist(x: F64, y: F64, heading: F64) -> Text {
+  slant = 55.0.to_radians()
+  reach = (thickness / 2.0 - 1.5) / slant.sin()
+  (dx, dy) = (reach * (heading + slant).cos(), reach * (heading + slant).sin())
+  "M{pair(x - dx, y - dy)} L{pair(x + dx, y + dy)} "
 }
 
 // A diamond round each crossing where the pass is on top. The diamonds of all the crossings tile
@@ -159,6 +189,13 @@ fn Layout.over_cells(self, pass: Int) -> Text {
 
 fn Layout.first_over(self, pass: Int) -> Int {
   if @knot.side(pass, 1) == :over { 1 } else { 2 }
+}
+
+// A wide bight can reach into the cell of the next crossing. Drawing both of that crossing's
+// strands again keeps it beneath them.
+fn Layout.layers(self) -> List<Html> {
+  unders = if @strand is none { List<Html>() } else { @layer("unders") }
+  @layer("whole") + unders + @layer("overs")
 }
 
 // Places one part of every pass. A pass that runs off the right is placed again one turn to the
@@ -181,7 +218,8 @@ fn Layout.layer(self, part_name: Literal) -> List<Html> {
   placed
 }
 
-// The pin inside the bight where a pass starts, with its name in the margin.
+// The pin inside the bight where a pass starts, with its name in the margin. Several plies have
+// just the name, since the pins come out after the first.
 fn Layout.start_pin(self, pass: Int) -> Html {
   pin = @knot.start_pin(pass)
   x = number(@x(F64(@knot.point(pass, 0).column)))
@@ -191,10 +229,15 @@ fn Layout.start_pin(self, pass: Int) -> Html {
     :bottom => (@height - inset, @height + thickness + 17.0)
   }
 
-  """
-    <circle cx="{x}" cy="{number(pin_y)}" r="{pin_radius}" fill="#d9412b" stroke="#faf6ec"/>
+  name: Html = """
     <text x="{x}" y="{number(name_y)}">{sheet.pin_name(pin)}</text>
 
+    """
+  if @strand is not none { return name }
+
+  """
+    <circle cx="{x}" cy="{number(pin_y)}" r="{pin_radius}" fill="#d9412b" stroke="#faf6ec"/>
+    {name}
     """
 }
 
@@ -210,7 +253,11 @@ fn Layout.pin_inset(self) -> F64 {
 fn Layout.pass_number(self, pass: Int) -> Html {
   step = @first_over(pass)
   x = number(@x(F64(@knot.point(pass, step).column)))
-  y = @y(pass, F64(step))
+  y = match @strand {
+    some(strand) => @facing(pass, @plied_row(strand, step))
+    none => @y(pass, F64(step))
+  }
+
   """
     <circle cx="{x}" cy="{number(y)}" r="10" fill="#faf6ec" fill-opacity="0.9"/>
     <text x="{x}" y="{number(y)}" dy="4">{pass + 1}</text>

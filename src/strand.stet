@@ -4,8 +4,7 @@
 // plies' arcs share a centre, so they stay a thickness apart at any slant. One ply's parabola won't
 // do for that: in a steep knot it turns too sharply for the inner plies to follow.
 //
-// This is the first pass, and the origin is the middle of ply 1 at T1, with y downward. The passes
-// that run upward are its mirror image, left to right.
+// This is the first pass, and the origin is the middle of ply 1 at T1, with y downward.
 import ./fit { Measurements, Plies }
 import ./knot { Knot }
 

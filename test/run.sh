@@ -37,6 +37,11 @@ expect_text out usage
 expect_text out '--plies'
 expect_text out '1 to 5, or most'
 
+# The picture of one ply is byte for byte what it was before there were plies.
+expect_exit 0 "$PROGRAM" -d 32 -w 40 -c 4 --plies 1 --svg knot.svg
+cksum < knot.svg > sum
+expect_text sum '3489960930 14187'
+
 # The largest handle in the finest cord. Its sheet is too long to wait for, so this reads the top.
 "$PROGRAM" -d 100000 -w 100000 -c 0.001 --leads 3 --bights 157079633 2> err | head -n 14 > out
 expect_text out 'a pin every 0.001999999996'
