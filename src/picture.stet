@@ -6,7 +6,7 @@ part picture_plies
 
 import markup
 import ./fit { Measurements, Plies }
-import ./knot { Knot, Side, runs_down }
+import ./knot { Knot, Point, runs_down }
 import ./sheet
 import ./strand { Place, Strand }
 
@@ -59,7 +59,7 @@ pub fn draw(sizes: Measurements, knot: Knot) -> Text {
       width="{number(page_width)}" height="{number(page_height)}" fill="#faf6ec"/>
     <use href="#handle" fill="#4a3526"/>
     <g id="cord" clip-path="url(#band)">
-    {layout.layers()}</g>
+    {layout.layer("whole")}{layout.layer("overs")}</g>
     <g id="pins">
     {List.filled_by(knot.passes(), pass => layout.start_pin(pass))}</g>
     <g id="numbers" font-size="11" font-weight="bold">
@@ -189,13 +189,6 @@ fn Layout.over_cells(self, pass: Int) -> Text {
 
 fn Layout.first_over(self, pass: Int) -> Int {
   if @knot.side(pass, 1) == :over { 1 } else { 2 }
-}
-
-// A wide bight can reach into the cell of the next crossing. Drawing both of that crossing's
-// strands again keeps it beneath them.
-fn Layout.layers(self) -> List<Html> {
-  unders = if @strand is none { List<Html>() } else { @layer("unders") }
-  @layer("whole") + unders + @layer("overs")
 }
 
 // Places one part of every pass. A pass that runs off the right is placed again one turn to the

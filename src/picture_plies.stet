@@ -13,9 +13,7 @@ fn Layout.plied_shape(self, strand: Strand, pass: Int) -> Html {
     <g stroke="{first_ply_colour}">{@ply(strand, pass, 1)}</g>
     {List.filled_by(strand.plies - 1, at => @ply(strand, pass, at + 2))}
     </g>
-    <clipPath id="{name}-under-cells"><path d="{@plied_cells(strand, pass, :under)}"/></clipPath>
-    <g id="{name}-unders" clip-path="url(#{name}-under-cells)"><use href="#{name}-whole"/></g>
-    <clipPath id="{name}-cells"><path d="{@plied_cells(strand, pass, :over)}"/></clipPath>
+    <clipPath id="{name}-cells"><path d="{@plied_cells(strand, pass)}"/></clipPath>
     <g id="{name}-overs" clip-path="url(#{name}-cells)"><use href="#{name}-whole"/></g>
     """
 }
@@ -29,7 +27,7 @@ fn Layout.plied_gradient(self, strand: Strand, pass: Int) -> Html {
   end_y = start_y + reach * strand.slant.cos()
 
   // The shade is even for this many steps from each end, which takes in the whole of the joint.
-  even = (bight_depth(strand) - start_y) / (2.0 * (@plied_row(strand, 1) - start_y))
+  even = (strand.bight_depth() - start_y) / (2.0 * (@plied_row(strand, 1) - start_y))
   stops =
     List.filled_by(@knot.leads + 1, step => @shade(pass, step, F64(step).clamp(even, last - even)))
   """
@@ -78,41 +76,28 @@ fn Layout.plied_row(self, strand: Strand, row: Int) -> F64 {
   @height / 2.0 + @x(F64(row) - F64(@knot.leads) / 2.0) * strand.slant.tan()
 }
 
-// The height of the inside of a bight at the top edge.
-fn bight_depth(strand: Strand) -> F64 { (F64(strand.plies) - 0.5) * thickness }
-
-// The height of the bottom corner of a top bight's eye, where the strands of the next crossing
-// meet.
-fn Layout.eye(self, strand: Strand) -> F64 {
-  @plied_row(strand, 2) - F64(strand.plies) * thickness / 2.0 / strand.slant.cos()
-}
-
-// The height at which cells meet, in the holes of a row. A wide bight may cover the middle of its
-// hole, so there they meet in the corner of its eye.
-fn Layout.hole(self, strand: Strand, row: Int) -> F64 {
-  if row == 0 { return -thickness }
-  if row == 1 { return @eye(strand) }
-  if row == @knot.leads - 1 { return @height - @eye(strand) }
-  if row == @knot.leads { return @height + thickness }
-  @plied_row(strand, row)
-}
-
-// The cells of the crossings where the pass is on that side.
-fn Layout.plied_cells(self, strand: Strand, pass: Int, side: Side) -> Text {
+// A cell round each crossing where the pass is on top. As for one ply, the cells tile the band.
+fn Layout.plied_cells(self, strand: Strand, pass: Int) -> Text {
   var path = ""
   for step in 1..@knot.leads {
-    if @knot.side(pass, step) != side { continue }
-    outline = @cell_corners(step)
-      .map(((column, row)) => pair(@x(F64(column)), @facing(pass, @hole(strand, row))))
-    path.add("M{outline.join(" L")} Z")
+    if @knot.side(pass, step) == :under { continue }
+    holes = @holes_round(step).map(((column, row)) => Point { column, row })
+    var outline = List<(F64, F64)>()
+    for at, from in holes {
+      to = holes[(at + 1) % holes.size]
+      outline.extend([@corner(strand, from), @bend(strand, from, to), @bend(strand, to, from)])
+    }
+
+    outline.dedup()
+    path.add("M{outline.map(((x, y)) => pair(x, @facing(pass, y))).join(" L")} Z")
   }
 
   path
 }
 
-// A diamond round a crossing, as columns and rows. Neighbouring bights lap over each other, so a
-// cell along an edge keeps its full width out to that edge.
-fn Layout.cell_corners(self, step: Int) -> List<(Int, Int)> {
+// The columns and rows of the holes at a cell's corners. They make a diamond, but neighbouring
+// bights lap over each other, so a cell along an edge keeps its full width out to that edge.
+fn Layout.holes_round(self, step: Int) -> List<(Int, Int)> {
   (back, on) = (step - 1, step + 1)
   if back == 0 {
     [(back, step), (back, back), (on, back), (on, step), (step, on)]
@@ -121,4 +106,27 @@ fn Layout.cell_corners(self, step: Int) -> List<(Int, Int)> {
   } else {
     [(back, step), (step, back), (on, step), (step, on)]
   }
+}
+
+// Where the cells meet in a hole. A wide bight may cover the middle of its own, so there they meet
+// on the floor of its eye.
+fn Layout.corner(self, strand: Strand, hole: Point) -> (F64, F64) {
+  x = @x(F64(hole.column))
+  if hole.row == 0 { return (x, -thickness) }
+  if hole.row == 1 { return (x, strand.eye_floor(0.0)) }
+  if hole.row == @knot.leads - 1 { return (x, @height - strand.eye_floor(0.0)) }
+  if hole.row == @knot.leads { return (x, @height + thickness) }
+  (x, @plied_row(strand, hole.row))
+}
+
+// A cell's side follows the floor of an eye for as far as the bight laps it, and bends there
+// towards the next hole. Any other side runs straight from its corner.
+fn Layout.bend(self, strand: Strand, from: Point, to: Point) -> (F64, F64) {
+  leaves_top_eye = from.row == 1 and to.row == 2
+  leaves_bottom_eye = from.row == @knot.leads - 1 and to.row == @knot.leads - 2
+  if not leaves_top_eye and not leaves_bottom_eye { return @corner(strand, from) }
+
+  lap = strand.lap()
+  x = @x(F64(from.column)) + lap * F64(to.column - from.column)
+  (x, if leaves_top_eye { strand.eye_floor(lap) } else { @height - strand.eye_floor(lap) })
 }

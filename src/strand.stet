@@ -12,6 +12,7 @@ pub type Strand {
   pub readonly plies: Plies,
   pub readonly slant: F64,  // The angle of the straight part, in radians from level.
   thickness: F64,
+  step: F64,  // Half a pin space.
 
   // These are all measured along the middle of the strand.
   along: F64,
@@ -36,7 +37,7 @@ pub fn Strand.new(sizes: Measurements, knot: Knot, thickness: F64) -> Strand {
   radius = max(step / 2.0 / (measured_slant / 2.0).tan(), F64(sizes.plies) * thickness / 2.0)
   straight = (along * along + across * (across - 4.0 * radius)).sqrt()
   slant = 2.0 * across.atan2(along + straight)
-  Strand { plies: sizes.plies, slant, thickness, along, across, radius, straight }
+  Strand { plies: sizes.plies, slant, thickness, step, along, across, radius, straight }
 }
 
 // Every ply is this long, since what it gains outside one bight it loses inside the other.
@@ -67,6 +68,36 @@ pub fn Strand.place(self, ply: Plies, distance: F64) -> Place {
   on_arc = min(distance, straight_from)
   from_start = round_arc(top_radius, on_arc)
   Place { ..from_start, y: top + from_start.y }.ahead(distance - on_arc)
+}
+
+// The height of the strand's lower side at some x, short of its bottom arc.
+fn Strand.lower_side(self, x: F64) -> F64 {
+  radius = @radius - F64(@plies) * @thickness / 2.0
+  on_arc = min(x, radius * @slant.sin())
+  sag = radius - (radius * radius - on_arc * on_arc).sqrt()
+  @bight_depth() + sag + (x - on_arc) * @slant.tan()
+}
+
+// The height of the inside of the top bight, at its tip.
+pub fn Strand.bight_depth(self) -> F64 { (F64(@plies) - 0.5) * @thickness }
+
+// The height of the floor of the top bight's eye, up to a step either side of its tip. That floor
+// is the upper side of the two strands that cross below the bight.
+pub fn Strand.eye_floor(self, x: F64) -> F64 {
+  // A pass looks the same after half a turn, which takes its lower side to its upper.
+  @across + F64(@plies - 1) * @thickness - @lower_side(@along - 2.0 * @step - x)
+}
+
+// How far either side of its tip a bight laps the floor of its eye. That's 0 unless the knot is
+// shallow and crowded, with four or five plies.
+pub fn Strand.lap(self) -> F64 {
+  var lapped = 0.0, clear = @step / 2.0
+  for _ in 0..30 {
+    x = (lapped + clear) / 2.0
+    if @lower_side(x) > @eye_floor(x) { lapped = x } else { clear = x }
+  }
+
+  lapped
 }
 
 // Goes some distance round an arc that starts level at the origin.
