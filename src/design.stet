@@ -1,5 +1,7 @@
 // Chooses the knot for a handle.
-import ./fit { Measurements, Plies, fewer_strands_are_clear, max_plies, strands_are_clear }
+import ./fit {
+  Measurements, Plies, fewer_plies_are_clear, fewer_strands_are_clear, max_plies, strands_are_clear,
+}
 import ./knot { Bights, Knot, Leads, max_count, min_bights, min_leads }
 
 // The counts that the sailor insists on, if any.
@@ -77,7 +79,10 @@ pub fn most_plies(sizes: Measurements, wish: Wish) -> Plies? {
   }
 
   for plies in reverse 1..max_plies + 1 {
-    if fullest_counts(Measurements { ..sizes, plies }, wish) is not none { return plies }
+    if fullest_counts(Measurements { ..sizes, plies }, wish) is not none {
+      proof fewer_plies_fit(Measurements { ..sizes, plies }, wish)
+      return plies
+    }
   }
 
   none
@@ -177,5 +182,20 @@ proof fn more_strands_are_tighter(sizes: Measurements, leads: Leads, bights: Big
     if strands_are_clear(sizes, more_leads, more_bights) {
       fewer_strands_are_clear(sizes, leads, bights, more_leads, more_bights)
     }
+  }
+}
+
+// Whichever knot has room for some plies has room for fewer.
+proof fn fewer_plies_fit(sizes: Measurements, wish: Wish) {
+  claim every plies: Plies {
+    every leads: Int {
+      every bights: Int {
+        if plies < sizes.plies and is_candidate(sizes, wish, leads, bights) {
+          is_candidate(Measurements { ..sizes, plies }, wish, leads, bights)
+        }
+      }
+    }
+  } by {
+    fewer_plies_are_clear(sizes, plies, leads, bights)
   }
 }

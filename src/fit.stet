@@ -59,7 +59,7 @@ pub spec fn strands_are_clear(sizes: Measurements, leads: Int, bights: Int) -> B
 
 pub fn Measurements.has_room(self, leads: Leads, bights: Bights) -> Bool {
   claim never panics
-  claim result == strands_are_clear(self, leads, bights)
+  claim result == strands_are_clear(self, leads, bights) by { cases @plies }
 
   // Whatever the formula says, the leads fit side by side across the band, and both legs of every
   // bight fit side by side round the handle.
@@ -77,12 +77,20 @@ pub fn Measurements.has_room(self, leads: Leads, bights: Bights) -> Bool {
   // Several plies that fail this would fail their own test too, which might overflow.
   if 2 * cord_along > @girth() or cord_across > @span() { return false }
 
-  along = i128(cord_along * 2 * @span())
-  across = i128(cord_across * @girth())
-  room = i128(@girth() * 2 * @span())
+  along = cord_along * 2 * @span()
+  across = cord_across * @girth()
+  room = @girth() * 2 * @span()
   prove 0 <= along <= room and 0 <= across <= room and room < 1 << 57
   least_gap_squared = if @plies == 1 { 3 } else { (@plies + 1) * (@plies + 1) }
-  i128(least_gap_squared) * (along * along + across * across) <= room * room
+  i128(least_gap_squared) * (square(along) + square(across)) <= square(room)
+}
+
+fn square(term: Int) -> i128 {
+  require 0 <= term < 1 << 57
+
+  claim 0 <= result < 1 << 114
+
+  i128(term) * i128(term)
 }
 
 // Taking away leads or bights never makes a weave too tight.
@@ -96,10 +104,32 @@ pub proof fn fewer_strands_are_clear(
   require 1 <= leads <= more_leads, 0 <= bights <= more_bights
   require strands_are_clear(sizes, more_leads, more_bights)
 
-  claim strands_are_clear(sizes, leads, bights)
+  claim strands_are_clear(sizes, leads, bights) by { cases sizes.plies }
 
   squares_keep_order(bights, more_bights, sizes.cord.units * 2 * sizes.span())
   squares_keep_order(leads - 1, more_leads - 1, sizes.cord.units * sizes.girth())
+}
+
+// Nor does taking away plies, even though one ply has limits of its own.
+pub proof fn fewer_plies_are_clear(sizes: Measurements, plies: Plies, leads: Int, bights: Int) {
+  require plies < sizes.plies, strands_are_clear(sizes, leads, bights)
+
+  claim strands_are_clear(Measurements { ..sizes, plies }, leads, bights)
+
+  fewer = Measurements { ..sizes, plies }
+  gap = sizes.plies + 1
+  along = sizes.cord.units * bights * 2 * fewer.span()
+  across = sizes.cord.units * (leads - 1) * sizes.girth()
+  clear_strands_are_few(sizes, leads, bights)
+  wider_span_is_clear(
+    gap,
+    sizes.cord.units * bights * 2,
+    across,
+    sizes.girth() * 2,
+    sizes.span(),
+    fewer.span(),
+  )
+  smaller_gap_needs_less(plies + 1, gap, along, across)
 }
 
 // The limit on the counts is beyond any weave that has room, so it never rules one out.

@@ -7,24 +7,59 @@ proof fn squares_keep_order(small: Int, large: Int, factor: Int) {
   claim (small * factor) * (small * factor) <= (large * factor) * (large * factor)
 }
 
-// If one term of the test were as large as the room, the test would fail.
-proof fn term_is_below_room(term: Int, room: Int, factor: Int, other: Int) {
+// If one term of the test were larger than the room, the test would fail.
+proof fn term_is_within_room(gap: Int, term: Int, room: Int, factor: Int, other: Int) {
   require room > 0, factor > 0
-  require 3 * ((term * factor) * (term * factor) + other * other)
+  require gap * gap * ((term * factor) * (term * factor) + other * other)
     <= (room * factor) * (room * factor)
 
-  claim term < room
+  claim gap * term <= room
+
+  prove (gap * term * factor) * (gap * term * factor) <= (room * factor) * (room * factor)
+  prove gap * term * factor <= room * factor
 }
 
 proof fn clear_strands_are_few(sizes: Measurements, leads: Int, bights: Int) {
   claim if strands_are_clear(sizes, leads, bights) {
-    sizes.cord.units * bights < sizes.girth() and sizes.cord.units * (leads - 1) < 2 * sizes.span()
+    (sizes.plies + 1) * (sizes.cord.units * bights) <= sizes.girth()
+      and (sizes.plies + 1) * (sizes.cord.units * (leads - 1)) <= 2 * sizes.span()
   }
 
-  if strands_are_clear(sizes, leads, bights) {
+  claim if strands_are_clear(sizes, leads, bights) {
+    2 * sizes.cord.units * bights <= sizes.girth()
+      and sizes.cord.units * (leads - 1) <= sizes.span()
+  } by {
+    cases sizes.plies
+  }
+
+  if strands_are_clear(sizes, leads, bights) and sizes.plies > 1 {
+    gap = sizes.plies + 1
     along = sizes.cord.units * bights
     across = sizes.cord.units * (leads - 1)
-    term_is_below_room(along, sizes.girth(), 2 * sizes.span(), across * sizes.girth())
-    term_is_below_room(across, 2 * sizes.span(), sizes.girth(), along * 2 * sizes.span())
+    term_is_within_room(gap, along, sizes.girth(), 2 * sizes.span(), across * sizes.girth())
+    term_is_within_room(gap, across, 2 * sizes.span(), sizes.girth(), along * 2 * sizes.span())
   }
+}
+
+// The span is on both sides of the test, but a wider one adds more to the room.
+proof fn wider_span_is_clear(gap: Int, along: Int, across: Int, girth: Int, span: Int, wider: Int) {
+  require 0 < span <= wider
+  require gap * gap * ((along * span) * (along * span) + across * across)
+    <= (girth * span) * (girth * span)
+
+  claim gap * gap * ((along * wider) * (along * wider) + across * across)
+    <= (girth * wider) * (girth * wider)
+
+  spare = girth * girth - gap * gap * along * along
+  prove (gap * across) * (gap * across) <= spare * (span * span)
+  prove spare >= 0
+  prove span * span <= wider * wider
+  prove spare * (span * span) <= spare * (wider * wider)
+}
+
+proof fn smaller_gap_needs_less(smaller: Int, gap: Int, along: Int, across: Int) {
+  require 2 <= smaller <= gap
+
+  spec squares = along * along + across * across
+  claim 3 * squares <= smaller * smaller * squares <= gap * gap * squares
 }
