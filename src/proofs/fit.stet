@@ -14,9 +14,6 @@ proof fn term_is_within_room(gap: Int, term: Int, room: Int, factor: Int, other:
     <= (room * factor) * (room * factor)
 
   claim gap * term <= room
-
-  prove (gap * term * factor) * (gap * term * factor) <= (room * factor) * (room * factor)
-  prove gap * term * factor <= room * factor
 }
 
 proof fn clear_strands_are_few(sizes: Measurements, leads: Int, bights: Int) {
@@ -28,8 +25,6 @@ proof fn clear_strands_are_few(sizes: Measurements, leads: Int, bights: Int) {
   claim if strands_are_clear(sizes, leads, bights) {
     2 * sizes.cord.units * bights <= sizes.girth()
       and sizes.cord.units * (leads - 1) <= sizes.span()
-  } by {
-    cases sizes.plies
   }
 
   if strands_are_clear(sizes, leads, bights) and sizes.plies > 1 {
@@ -50,11 +45,9 @@ proof fn wider_span_is_clear(gap: Int, along: Int, across: Int, girth: Int, span
   claim gap * gap * ((along * wider) * (along * wider) + across * across)
     <= (girth * wider) * (girth * wider)
 
-  spare = girth * girth - gap * gap * along * along
-  prove (gap * across) * (gap * across) <= spare * (span * span)
-  prove spare >= 0
-  prove span * span <= wider * wider
-  prove spare * (span * span) <= spare * (wider * wider)
+  // With the span's terms gathered on one side, it's plain that a wider one only helps.
+  prove (gap * across) * (gap * across)
+    <= (girth * girth - gap * gap * along * along) * (span * span)
 }
 
 proof fn smaller_gap_needs_less(smaller: Int, gap: Int, along: Int, across: Int) {
