@@ -51,3 +51,10 @@ expect_text out 'free run'
 expect_exit 0 "$PROGRAM" -d 500 -w 1500 -c 0.5 --leads 1001 --bights 1000
 tucks=$(awk '/^Pass/ { for (i = 7; i <= NF; i += 2) sum += $i } END { printf "%d", sum }' out)
 [ "$tucks" = 1000000 ] || { echo "expected 1000000 tucks, but got $tucks"; exit 1; }
+
+# Five plies on the largest handle in the finest cord, and a picture of them on the mast.
+"$PROGRAM" -d 100000 -w 100000 -c 0.001 --leads 3 --plies most 2> err | head -n 14 > out
+expect_text out '3 leads, 52359877 bights, 5 plies'
+expect_exit 0 "$PROGRAM" -d 500 -w 1500 -c 0.5 --plies most --svg knot.svg
+expect_text out 'Ply 5  follow ply 4'
+expect_text knot.svg '5 plies'
