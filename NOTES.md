@@ -1,7 +1,10 @@
 # Notes
 
 ## Open questions
-None.
+- **Should four or five plies get more room inside a bight?** At the limit of N + 1 thicknesses, the
+  innermost ply of a shallow knot's bight laps the crossing inside it, by up to half a thickness, as
+  in `-d 70 -w 58 -c 4 --leads 4 --bights 3 --plies 5`. That limit is the only one that was asked
+  for, so such a knot is accepted, and is drawn with that ply tucked beneath the crossing.
 
 ## Rules that must always hold
 1. One cord ties the whole knot: its leads and bights have no common factor, and it goes round
@@ -46,7 +49,10 @@ None.
 - In the picture of one ply, a pin touches the inside of its bight. In a narrow bight, that puts it
   further from the edge than the sheet does.
 - The picture of several plies has the pins' names but no pins, and one number for each pass. Ply 1
-  is nearest the top edge, and the caption says how to tell it from the others.
+  is red, and nearest the top edge. The others have the colour of their pass. Each ply is drawn as a
+  closed ring, without the step at T1 from one to the next.
+- In that picture, a steep knot's bights are rounded out until the innermost ply can turn, so they
+  lap their neighbours, and the strands are a little steeper than those that room is measured on.
 - The picture is saved only with `--svg`, and replaces any file of that name. It's in proportion,
   but isn't a full-size template. If the design is refused, nothing is saved, and if the picture
   can't be saved, no instructions are printed. It isn't refused for being sent to the sheet's own file.

@@ -25,6 +25,15 @@ After the length of cord to cut and the layout of the pins, that prints:
 
 T and B are the top and bottom pins. "Over 1" means over the next strand that you meet.
 
+To double or triple the knot, give `--plies`, from 1 to 5, or `--plies most` for as many as fit:
+
+    out/collar -d 32 -w 40 -c 4 --plies 3 --svg tiller.svg
+
+That leaves room for three cords side by side in each strand, so it picks 3 leads and 5 bights. You
+tie the first ply round the pins, and follow it round for the others. The length to cut is for them
+all, and the picture shows them all, with ply 1 in red. If you ask for too many, the refusal says how
+many fit.
+
 It exits with 1 if the design is too tight or would take several cords, 2 for a mistake in the
 options, and 3 if it can't write its output. A closed pipe, as with `| head`, ends it with 141.
 
@@ -40,9 +49,12 @@ options, and 3 if it can't write its output. A closed pipe, as with `| head`, en
   leads.
 - A design is refused only if there's no such knot. If you gave two counts that share a factor, it's
   refused for that, with the right number of cords. Any other refusal is for being too tight.
-- The formula is given the band's width less one cord, and the way round the handle along the middle
-  of the cord, which is rounded down by less than 0.002 mm. Whatever the formula says, a knot that
-  passes has a thickness of the band's width for each lead, and two of that way round for each bight.
+- The formula is given the band's width less one cord for each ply, and the way round the handle
+  along the middle of the cord, which is rounded down by less than 0.002 mm. Whatever the formula
+  says, a knot that passes has a thickness of the band's width for each lead, and two of that way
+  round for each bight. Each bight also has more of that way round than a whole strand's width.
+- The most plies that fit are worked out exactly: that number and every smaller one are accepted,
+  and every larger one is refused. `--plies most` uses that number, or one ply if there's none.
 - Choosing a knot always ends, and can't crash. Nor can listing a pass's moves crash, given enough
   memory.
 - The knot is chosen from the options as they were read, and the sheet and the picture are both
@@ -57,13 +69,19 @@ The proofs stop there: they don't cover reading the options, or turning a knot i
 - The printed text. A model sailor follows the passes on a grid, and has to end up with one
   alternating ring that has the slant and the counts that the sheet gives.
 - The length to cut. On seven sets of sizes it's compared with a curved cord that's measured in
-  three dimensions, and has to leave both tails and at least 3% of slack.
+  three dimensions, and has to leave both tails and at least 3% of slack. With 2 to 5 plies, it's
+  compared with the plies as they're drawn, plus their dives, in crowded and open knots from the
+  steepest to the shallowest, and has to leave both tails and 2%.
 - The distances between pins, and that stepping them off leads back to the first.
-- The picture. A script works the instructions out again from the SVG, and compares them. It also
+- The picture of one ply. A script works the instructions out again from the SVG, and compares them. It also
   checks that the band is in proportion and isn't cut off, and that each pin touches the inside of
   its bight and overlaps no cord. It reads coordinates, and doesn't render them.
+- The picture of several plies. Another script works out which strand shows on top all over the band,
+  and checks that this agrees with the sheet and that a strand's plies go over and under together.
+  It also checks that they lie side by side, in order, within the band's width.
+- That a refusal for too many plies prints the number that was worked out.
 - That what's saved is the picture, under the name that you gave.
 - Reading the options, the wording of the refusals, and the exit codes.
 
 In the sheet and the picture, overflow is checked at run time, and that they don't crash is only
-tested. Nothing has been tried with real rope: see NOTES.md.
+tested. Nothing has been tried with real rope.
