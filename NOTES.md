@@ -1,10 +1,11 @@
 # Notes
 
 ## Open questions
-- **Should four or five plies get more room inside a bight?** At the limit of N + 1 thicknesses, the
-  innermost ply of a shallow knot's bight laps the crossing inside it, by up to half a thickness, as
-  in `-d 70 -w 58 -c 4 --leads 4 --bights 3 --plies 5`. That limit is the only one that was asked
-  for, so such a knot is accepted, and is drawn with that ply tucked beneath the crossing.
+- **Should "At most N plies fit" count the cord that I have?** A design that's too tight is to be
+  refused in the same words with `--have` as without, but rule 7 says that asking for N then works.
+  They clash if there's room for more plies than there's cord for, and there rule 7 is kept. So
+  `-d 32 -w 40 -c 4 --plies 5` says that 4 fit, but with `--have 1.9` it says 3, and with too little
+  cord for even one ply it gives no number.
 
 ## Rules that must always hold
 1. One cord ties the whole knot: its leads and bights have no common factor, and it goes round
@@ -12,13 +13,17 @@
 2. The finished cord goes over, under, over, under, all the way round.
 3. The instructions only send me over or under cord that I've already laid.
 4. Each crossing is in the instructions exactly once.
-5. I'm never given a design that's too tight for my cord, and never turned away if one would fit.
+5. I'm never given a design that's too tight for my cord, and never turned away if one would fit
+   and I have enough cord for it.
 6. The picture shows the knot that the instructions tie.
-7. I'm never given more plies than have room, and never turned away if they'd fit. If I'm told that
-   some number fits, asking for it works, and one more doesn't.
+7. I'm never given more plies than have room, and never turned away if they'd fit and I have enough
+   cord for them. If I'm told that some number fits, asking for it works, and one more doesn't.
 8. A strand's plies go over and under together, never cross each other, and stay within my band's
    width.
 9. The length to cut is enough for every ply and both tails.
+10. I'm never told to cut more cord than I have.
+11. If I'm told that the shortest knot takes some length, that much cord is enough for it, and any
+    less isn't.
 
 ## Other rules
 - A knot has at least 3 leads, since a braid needs three strands, and at least 2 bights.
@@ -27,13 +32,19 @@
   handle.
 - With N plies, from 2, the only limit is that those strands are at least N + 1 thicknesses apart.
   The middle of a strand spans the band's width less N thicknesses.
-- Pins get no room.
-- Counts that share a factor are refused for that, even if they're too tight as well. If no number
-  of plies fits, `--plies most` is refused as one ply is.
+- Pins get no room. Nor do four or five plies get more inside a bight, so the innermost ply of a
+  shallow one may lap the crossing there by up to half a thickness. It's drawn tucked beneath it.
+- Counts that share a factor are refused for that, even if they're too tight as well, and a design
+  is only too short if some knot has room. If every number of plies would be refused, `--plies most`
+  is refused as one ply is.
+- `--have` is from 0.001 to 100,000 m, with at most three decimal places. It's compared with the
+  length to cut as the sheet prints it, so 1.899 isn't enough for "Cut about 1.9 m".
+- A refusal for being too short gives the least length to cut for the counts and plies that were
+  asked for, even if that's more than `--have` can be. It doesn't suggest fewer plies.
 - Of two knots with equally many crossings, the one with fewer leads is chosen.
-- A length is from 0.001 to 100,000 mm, with at most three decimal places, so that the test for room
-  is exact. Nothing else limits a knot's size: the sheet grows with its crossings, and the picture,
-  which is built in memory, with its leads plus its bights.
+- A size is from 0.001 to 100,000 mm, with at most three decimal places, so that the test for room
+  is exact. Without `--have`, nothing else limits a knot's size: the sheet grows with its crossings,
+  and the picture, which is built in memory, with its leads plus its bights.
 - The band's width is measured to the outside of the cord. Room round the handle is measured along
   the middle of a cord that lies on it. That's rounded down, so a knot with less than 0.002 mm to
   spare in the whole turn may count as too tight.
