@@ -13,6 +13,8 @@ pub type Plies = Int where 1 <= it <= max_plies
 
 pub data Measurements { diameter: Length, width: Length, cord: Length, plies: Plies = 1 }
 
+pub fn millimetres(micrometres: Int) -> F64 { F64(micrometres) / 1000.0 }
+
 // Once round the handle, in micrometres, along the middle of a cord that lies on it. That's where
 // the weave is most crowded. It's rounded down, so that it never overstates the room.
 pub fn Measurements.girth(self) -> Int {

@@ -1,14 +1,9 @@
 // The tying instructions, as text.
 import math { pi }
-import ./fit { Measurements, Plies }
+import ./cut
+import ./fit { Measurements, Plies, millimetres }
 import ./knot { Knot, Pin }
 import ./tucks
-
-// Each end gets this many thicknesses of cord to hold on to.
-const tail_thicknesses = 30.0
-
-// A knot is tied loose and then drawn up.
-const slack = 1.1
 
 pub fn title(knot: Knot, plies: Plies) -> Text {
   name = "Turk's head: {knot.leads} leads, {knot.bights} bights"
@@ -50,7 +45,7 @@ fn finish(plies: Plies) -> Text {
 }
 
 fn preface(sizes: Measurements, knot: Knot) -> Text {
-  metres = (cut_length(sizes, knot) / 100.0).ceil() / 10.0
+  metres = cut.metres(sizes, knot.leads, knot.bights)
   pin_gap = pi * millimetres(sizes.diameter.units) / F64(knot.bights)
 
   // The first ply goes round the outside of the pins, and the others lie below it. So there's one
@@ -103,15 +98,3 @@ fn pass_line(knot: Knot, pass: Int) -> Text {
   to = pin_name(knot.end_pin(pass)).pad_end(pin_width)
   "Pass {number}  {from} to {to}  {if runs.is_empty() { "free run" } else { moves }}"
 }
-
-// An estimate in millimetres. The weave is two cords deep, so each step goes round at the depth of
-// one cord, and climbs or dives by one.
-fn cut_length(sizes: Measurements, knot: Knot) -> F64 {
-  cord = millimetres(sizes.cord.units)
-  along = pi * (millimetres(sizes.diameter.units) + 2.0 * cord) / F64(2 * knot.bights)
-  across = millimetres(sizes.span()) / F64(knot.leads)
-  one_ply = along.hypot(across).hypot(cord) * F64(knot.passes() * knot.leads)
-  one_ply * F64(sizes.plies) * slack + 2.0 * tail_thicknesses * cord
-}
-
-fn millimetres(micrometres: Int) -> F64 { F64(micrometres) / 1000.0 }

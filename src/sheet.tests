@@ -22,11 +22,6 @@ expect travel(knot_of(5, 4)) == "2.5 pin spaces"
 expect travel(knot_of(8, 3)) == "1 full turn and 1 pin space"
 expect travel(knot_of(9, 2)) == "2 full turns and 0.5 pin spaces"
 
-test "the cord is long enough to circle the handle once for each lead" {
-  knot = Knot.of(each(3..10), each(2..10)) else return
-  expect cut_length(tiller, knot) > F64(knot.leads) * pi * 44.0
-}
-
 // Reads the number that comes after some words on the sheet.
 fn figure(text: Str, words: Str) -> F64 {
   (_, some(rest)) = text.cut_text(words) else panic("the sheet doesn't have those words")
