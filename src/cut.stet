@@ -1,7 +1,10 @@
-// How much cord to cut for a knot.
+// How much cord to cut for a knot, and whether the sailor has that much.
 import math { pi }
 import ./fit { Measurements, millimetres }
 import ./knot { Bights, Leads }
+
+// The length of the sailor's cord, in metres.
+pub type Hank = Decimal(3) where 0 < it <= 100_000, "must be above 0 and at most 100000 m"
 
 // Each end gets this many thicknesses of cord to hold on to.
 const tail_thicknesses = 30.0
@@ -13,6 +16,12 @@ const slack = 1.1
 pub fn metres(sizes: Measurements, leads: Leads, bights: Bights) -> F64 {
   (estimate(sizes, leads, bights) / 100.0).ceil() / 10.0
 }
+
+// A length to cut, as the sailor reads it.
+pub fn text(length: F64) -> Text { "{length.to_fixed(1)} m" }
+
+// Both sides are the float nearest to a short decimal, so they compare just as those decimals do.
+pub fn is_enough(have: Hank, length: F64) -> Bool { length <= F64(have.units) / 1000.0 }
 
 // In millimetres. The weave is two cords deep, so each step goes round at the depth of one cord,
 // and climbs or dives by one.

@@ -1,19 +1,33 @@
 // Chooses the knot for a handle.
+import ./cut { Hank }
 import ./fit {
   Measurements, Plies, fewer_plies_are_clear, fewer_strands_are_clear, max_plies, strands_are_clear,
 }
 import ./knot { Bights, Knot, Leads, max_count, min_bights, min_leads }
 
-// The counts that the sailor insists on, if any.
-pub data Wish { leads: Leads? = none, bights: Bights? = none }
+// The counts that the sailor insists on, if any, and the cord that he has, if he said.
+pub data Wish { leads: Leads? = none, bights: Bights? = none, have: Hank? = none }
 
-pub type Refusal = too_tight | needs_cords(Int)
+pub type Refusal =
+  | too_tight
+  | needs_cords(Int)
+  | too_short(F64)  // The shortest knot that fits takes this many metres.
 
-pub spec fn is_candidate(sizes: Measurements, wish: Wish, leads: Int, bights: Int) -> Bool {
+pub fn has_enough(sizes: Measurements, wish: Wish, leads: Leads, bights: Bights) -> Bool {
+  have = wish.have else return true
+  cut.is_enough(have, cut.metres(sizes, leads, bights))
+}
+
+// One cord can tie this knot, and it keeps the sailor's counts and has room.
+pub spec fn fits(sizes: Measurements, wish: Wish, leads: Int, bights: Int) -> Bool {
   (wish.leads else min_leads) <= leads <= (wish.leads else max_count)
     and (wish.bights else min_bights) <= bights <= (wish.bights else max_count)
     and leads.gcd(bights) == 1
     and strands_are_clear(sizes, leads, bights)
+}
+
+pub spec fn is_candidate(sizes: Measurements, wish: Wish, leads: Int, bights: Int) -> Bool {
+  fits(sizes, wish, leads, bights) and has_enough(sizes, wish, leads, bights)
 }
 
 pub spec fn some_knot_fits(sizes: Measurements, wish: Wish) -> Bool {
@@ -22,8 +36,8 @@ pub spec fn some_knot_fits(sizes: Measurements, wish: Wish) -> Bool {
   }
 }
 
-// Returns the single-cord knot with the most crossings that has room, since that covers the handle
-// best. A tie goes to the one with fewer leads.
+// Of the single-cord knots that have room and that there's enough cord for, returns the one with
+// the most crossings, since that covers the handle best. A tie goes to the one with fewer leads.
 pub fn choose(sizes: Measurements, wish: Wish) -> Knot {
   // A crash or a hang would turn the sailor away too.
   claim never panics
@@ -62,7 +76,9 @@ pub fn choose(sizes: Measurements, wish: Wish) -> Knot {
     fail Refusal.needs_cords(leads.gcd(bights))
   }
 
-  (leads, bights) = fullest_counts(sizes, wish) else fail Refusal.too_tight
+  fewest = fewest_counts(sizes, wish) else fail Refusal.too_tight
+  (leads, bights) =
+    fullest_counts(sizes, wish) else fail Refusal.too_short(cut.metres(sizes, fewest.0, fewest.1))
   Knot.of(leads, bights) else panic("the search skips counts with a common factor")
 }
 
@@ -82,6 +98,18 @@ pub fn most_plies(sizes: Measurements, wish: Wish) -> Plies? {
     if fullest_counts(Measurements { ..sizes, plies }, wish) is not none {
       proof fewer_plies_fit(Measurements { ..sizes, plies }, wish)
       return plies
+    }
+  }
+
+  none
+}
+
+// No knot that fits has fewer leads or fewer bights than this one, so none takes less cord.
+fn fewest_counts(sizes: Measurements, wish: Wish) -> (Leads, Bights)? {
+  for leads in (wish.leads else min_leads)..(wish.leads else max_count) + 1 {
+    for bights in (wish.bights else min_bights)..(wish.bights else max_count) + 1 {
+      if not sizes.has_room(leads, bights) { return none }
+      if leads.gcd(bights) == 1 { return (leads, bights) }
     }
   }
 
@@ -123,7 +151,7 @@ fn fullest_counts(sizes: Measurements, wish: Wish) -> (Leads, Bights)? {
       }
     }
 
-    if not sizes.has_room(leads, fewest_bights) {
+    if not has_room_and_cord(sizes, wish, leads, fewest_bights) {
       proof more_strands_are_tighter(sizes, leads, fewest_bights)
       break
     }
@@ -134,7 +162,7 @@ fn fullest_counts(sizes: Measurements, wish: Wish) -> (Leads, Bights)? {
 
     prove every bights in to_beat..=max_count { (leads - 1) * bights > most_crossings }
 
-    if most_bights(sizes, leads, to_beat, wish.bights else max_count) is some(bights) {
+    if most_bights(sizes, wish, leads, to_beat, wish.bights else max_count) is some(bights) {
       best = (leads, bights)
       most_crossings = (leads - 1) * bights
     }
@@ -143,8 +171,15 @@ fn fullest_counts(sizes: Measurements, wish: Wish) -> (Leads, Bights)? {
   best
 }
 
-// The most bights in `fewest..=most` that one cord can tie with these leads, and has room for.
-fn most_bights(sizes: Measurements, leads: Leads, fewest: Int, most: Bights) -> Bights? {
+// The most bights in `fewest..=most` that one cord can tie with these leads, given the room and the
+// cord that there is.
+fn most_bights(
+  sizes: Measurements,
+  wish: Wish,
+  leads: Leads,
+  fewest: Int,
+  most: Bights,
+) -> Bights? {
   require fewest >= min_bights
 
   claim if result is some(found) {
@@ -159,7 +194,7 @@ fn most_bights(sizes: Measurements, leads: Leads, fewest: Int, most: Bights) -> 
 
   var best: Bights? = none
   for bights in fewest..most + 1 {
-    if not sizes.has_room(leads, bights) {
+    if not has_room_and_cord(sizes, wish, leads, bights) {
       proof more_strands_are_tighter(sizes, leads, bights)
       break
     }
@@ -168,6 +203,10 @@ fn most_bights(sizes: Measurements, leads: Leads, fewest: Int, most: Bights) -> 
   }
 
   best
+}
+
+fn has_room_and_cord(sizes: Measurements, wish: Wish, leads: Leads, bights: Bights) -> Bool {
+  sizes.has_room(leads, bights) and has_enough(sizes, wish, leads, bights)
 }
 
 // This is why each search can stop at the first weave that has no room.

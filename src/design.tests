@@ -72,3 +72,73 @@ fn compare_with_search(sizes: Measurements, wish: Wish) {
     expect counts(sizes, wish) fails :too_tight
   }
 }
+
+expect counts(tiller, Wish { have: 100_000 }) == (9, 10)
+expect counts(tiller, Wish { have: 1.2 }) == (5, 7)
+expect counts(tiller, Wish { leads: 6, have: 1.1 }) fails :too_short(length) and length == 1.2
+expect counts(tiller, Wish { leads: 6, bights: 9, have: 0.1 }) fails :needs_cords(3)
+expect counts(tiller, Wish { leads: 20, have: 0.1 }) fails :too_tight
+expect most_plies(tiller, Wish { have: 1.9 }) == 3
+expect most_plies(tiller, Wish { have: 0.1 }) is none
+
+test "a count that only has room beside those that share a factor is too tight, not too short" {
+  sizes = Measurements { diameter: 2, width: 40, cord: 4 }
+  expect counts(sizes, Wish { leads: 4, have: 0.001 }) fails :too_tight
+}
+
+data Measured { leads: Leads, bights: Bights, length: F64, millimetres: Int }
+
+// Every knot that has room and keeps the counts, with its length to cut.
+fn knots_that_fit(sizes: Measurements, wish: Wish) -> List<Measured> {
+  var found = List<Measured>()
+  for leads in 3..50 {
+    for bights in 2..50 {
+      if leads != (wish.leads else leads) or bights != (wish.bights else bights) { continue }
+      if leads.gcd(bights) == 1 and sizes.has_room(leads, bights) {
+        length = cut.metres(sizes, leads, bights)
+        found.push(Measured { leads, bights, length, millimetres: printed_millimetres(length) })
+      }
+    }
+  }
+
+  found
+}
+
+fn printed_millimetres(length: F64) -> Int {
+  cut.text(length).replace(".", "").replace(" m", "00").to_int() else panic("it isn't a length")
+}
+
+test "matches a search of every pair of counts, with just enough for each and just too little" {
+  sizes = Measurements {
+    diameter: each(0.5, 19, 45.5),
+    width: each(12, 25, 90),
+    cord: each(3, 6.35),
+    plies: each(1, 2, 5),
+  }
+
+  wish = each(
+    Wish {},
+    Wish { leads: 5 },
+    Wish { leads: 6 },
+    Wish { bights: 2 },
+    Wish { bights: 12 },
+    Wish { leads: 4, bights: 3 },
+  )
+
+  knots = knots_that_fit(sizes, wish)
+  shortest = knots.min_by(knot => knot.millimetres) else {
+    expect counts(sizes, Wish { ..wish, have: 0.001 }) fails :too_tight
+    return
+  }
+
+  for units in Set.of(knots.flat_map(knot => [knot.millimetres, knot.millimetres - 1])) {
+    have = Hank.units(units)
+    affordable = knots.filter(knot => knot.millimetres <= units)
+    if affordable.min_by(knot => (-(knot.leads - 1) * knot.bights, knot.leads)) is some(fullest) {
+      expect counts(sizes, Wish { ..wish, have }) == (fullest.leads, fullest.bights)
+    } else {
+      expect counts(sizes, Wish { ..wish, have }) fails :too_short(length)
+        and length == shortest.length
+    }
+  }
+}

@@ -3,6 +3,7 @@
 import cli
 import io
 import system
+import ./cut
 import ./design { Refusal, Wish }
 import ./fit { Length, Measurements, Plies }
 import ./knot { Bights, Knot, Leads }
@@ -60,6 +61,7 @@ fn explain(refusal: Refusal, sizes: Measurements, wish: Wish) -> Text {
   match refusal {
     :needs_cords(cords) =>
       "the leads and bights share a factor of {cords}, so that knot takes {cords} cords, not one"
+    :too_short(length) => "too short: the shortest knot that fits takes {cut.text(length)} of cord"
     :too_tight if wish == Wish {} =>
       "too tight: no braid of this cord fits. Try a thinner cord or a wider band"
         + plies_advice(sizes, wish)

@@ -45,7 +45,7 @@ fn finish(plies: Plies) -> Text {
 }
 
 fn preface(sizes: Measurements, knot: Knot) -> Text {
-  metres = cut.metres(sizes, knot.leads, knot.bights)
+  length = cut.metres(sizes, knot.leads, knot.bights)
   pin_gap = pi * millimetres(sizes.diameter.units) / F64(knot.bights)
 
   // The first ply goes round the outside of the pins, and the others lie below it. So there's one
@@ -56,7 +56,7 @@ fn preface(sizes: Measurements, knot: Knot) -> Text {
     {title(knot, sizes.plies)}
     {subtitle(sizes)}
     {knot.passes()} passes, {knot.crossings()} crossings
-    Cut about {metres.to_fixed(1)} m of cord, which allows for slack and two tails.
+    Cut about {cut.text(length)} of cord, which allows for slack and two tails.
 
     Set two rings of {knot.bights} pins, {distance(ring_gap, 1)} mm apart, with a pin every {distance(pin_gap, knot.bights)} mm.
     Hold the handle upright, and number the pins from left to right:
