@@ -3,7 +3,7 @@
 import cli
 import io
 import system
-import ./cut
+import ./cut { Hank }
 import ./design { Refusal, Wish }
 import ./fit { Length, Measurements, Plies }
 import ./knot { Bights, Knot, Leads }
@@ -37,6 +37,7 @@ data Options {
   leads: Leads?,                     // use this many strands across the band
   bights: Bights?,                   // use this many scallops along each edge
   plies: PliesWanted = :exactly(1),  // cords side by side in each strand: 1 to 5, or most
+  have: Hank?,                       // the length of cord that you have, in metres
   svg: cli.File?,                    // save a picture of the knot, unrolled
 }
 
@@ -44,7 +45,8 @@ Options is cli.Cli {
   diameter as "-d --diameter MM",
   width as "-w --width MM",
   cord as "-c --cord MM",
-  plies as "--plies N"
+  plies as "--plies N",
+  have as "--have METRES"
 }
 
 fn Options.measurements(self, wish: Wish) -> Measurements {
@@ -62,7 +64,7 @@ fn explain(refusal: Refusal, sizes: Measurements, wish: Wish) -> Text {
     :needs_cords(cords) =>
       "the leads and bights share a factor of {cords}, so that knot takes {cords} cords, not one"
     :too_short(length) => "too short: the shortest knot that fits takes {cut.text(length)} of cord"
-    :too_tight if wish == Wish {} =>
+    :too_tight if wish.leads is none and wish.bights is none =>
       "too tight: no braid of this cord fits. Try a thinner cord or a wider band"
         + plies_advice(sizes, wish)
     :too_tight => "too tight for this cord. Try other leads or bights, or a thinner cord"
@@ -71,6 +73,7 @@ fn explain(refusal: Refusal, sizes: Measurements, wish: Wish) -> Text {
 }
 
 // Ends the message for a design that's too tight. Any plies that fit are fewer than were asked for.
+// Only those that there's enough cord for count, since asking for that number has to work.
 fn plies_advice(sizes: Measurements, wish: Wish) -> Text {
   most = design.most_plies(sizes, wish) else return ""
   ". At most {most.with_noun("ply fits", "plies fit")}"
@@ -118,7 +121,7 @@ claim before sheet.write(_, _, _) {
 
 fn main() -> u8 {
   options = cli.read<Options>("collar") catch e { return cli.report(e) }
-  wish = Wish { leads: options.leads, bights: options.bights }
+  wish = Wish { leads: options.leads, bights: options.bights, have: options.have }
   sizes = options.measurements(wish)
   knot = design.choose(sizes, wish) catch refusal {
     return io.report(1, "collar: {system.unquoted_line(explain(refusal, sizes, wish))}")

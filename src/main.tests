@@ -97,6 +97,13 @@ test "a bad number is a mistake in the options" with scenarios {
     "--plies Most",
     "--plies=",
     "--plies",
+    "--have -1",
+    "--have 1.8999",
+    "--have 100000.001",
+    "--have 2m",
+    "--have nan",
+    "--have=",
+    "--have",
   )
   with_tool(() => {
     outcome = run_command("-d 32 -w 40 -c 4 {mistake}")
@@ -362,5 +369,214 @@ test "the picture of several plies has the sheet's title, and says which is ply 
 
     expect run_command("-d 32 -w 40 -c 4 --plies most --svg most.svg").exit_code == 0
     expect read_file("most.svg") == svg
+  })
+}
+
+test "a hank that's too short for the fullest knot gets the fullest that it's enough for"
+    with scenarios {
+  printed = """
+    Turk's head: 9 leads, 8 bights, 3 plies
+    Handle 45 mm, band 100 mm, cord 3 mm
+    16 passes, 64 crossings
+    Cut about 7.1 m of cord, which allows for slack and two tails.
+
+    Set two rings of 8 pins, 88.0 mm apart, with a pin every 17.7 mm.
+    Hold the handle upright, and number the pins from left to right:
+    T1 to T8 at the top, and B1 to B8 at the bottom. B1 is midway between T1 and T2.
+
+    Make one end fast at T1. Each pass slants right by 4.5 pin spaces,
+    and then goes round the outside of its pin. Count only cord that is already
+    laid: "under 2" means under the next two strands that you meet.
+
+    Pass  1  T1 to B5  free run
+    Pass  2  B5 to T2  under 1
+    Pass  3  T2 to B6  under 1
+    Pass  4  B6 to T3  over 1, under 1
+    Pass  5  T3 to B7  over 1, under 1
+    Pass  6  B7 to T4  under 1, over 1, under 1
+    Pass  7  T4 to B8  under 1, over 1, under 1
+    Pass  8  B8 to T5  over 1, under 1, over 1, under 1
+    Pass  9  T5 to B1  over 1, under 1, over 1, under 1
+    Pass 10  B1 to T6  under 1, over 1, under 1, over 1, under 1
+    Pass 11  T6 to B2  under 1, over 1, under 1, over 1, under 1
+    Pass 12  B2 to T7  over 1, under 1, over 1, under 1, over 1, under 1
+    Pass 13  T7 to B3  over 1, under 1, over 1, under 1, over 1, under 1
+    Pass 14  B3 to T8  under 1, over 1, under 1, over 1, under 1, over 1, under 1
+    Pass 15  T8 to B4  under 1, over 1, under 1, over 1, under 1, over 1, under 1
+    Pass 16  B4 to T1  over 1, under 1, over 1, under 1, over 1, under 1, over 1, under 1
+
+    The ends meet at T1. That is ply 1. Pull the pins, and go on with the same end.
+
+    Ply 2  follow ply 1 round to T1, just below it, over and under the same strands
+    Ply 3  follow ply 2 round to T1, just below it, over and under the same strands
+
+    Work out the slack, and hide the ends.
+
+    """
+  with_tool(() => {
+    expect run_command("-d 45 -w 100 -c 3 --plies 3 --have 7.5")
+      == CommandResult { stdout: printed }
+  })
+}
+
+test "the length to cut may be all that there is" with scenarios {
+  printed = """
+    Turk's head: 5 leads, 7 bights
+    Handle 32 mm, band 40 mm, cord 4 mm
+    14 passes, 28 crossings
+    Cut about 1.2 m of cord, which allows for slack and two tails.
+
+    Set two rings of 7 pins, 32.0 mm apart, with a pin every 14.4 mm.
+    Hold the handle upright, and number the pins from left to right:
+    T1 to T7 at the top, and B1 to B7 at the bottom. B1 is midway between T1 and T2.
+
+    Make one end fast at T1. Each pass slants right by 2.5 pin spaces,
+    and then goes round the outside of its pin. Count only cord that is already
+    laid: "under 2" means under the next two strands that you meet.
+
+    Pass  1  T1 to B3  free run
+    Pass  2  B3 to T6  free run
+    Pass  3  T6 to B1  free run
+    Pass  4  B1 to T4  under 1
+    Pass  5  T4 to B6  under 1
+    Pass  6  B6 to T2  under 2
+    Pass  7  T2 to B4  under 2
+    Pass  8  B4 to T7  under 2
+    Pass  9  T7 to B2  under 2
+    Pass 10  B2 to T5  over 1, under 2
+    Pass 11  T5 to B7  over 1, under 2
+    Pass 12  B7 to T3  over 1, under 1, over 1, under 1
+    Pass 13  T3 to B5  over 1, under 1, over 1, under 1
+    Pass 14  B5 to T1  over 1, under 1, over 1, under 1
+
+    The ends meet at T1. Pull the pins, work out the slack, and hide the ends.
+
+    """
+  with_tool(() => {
+    expect run_command("-d 32 -w 40 -c 4 --have 1.2") == CommandResult { stdout: printed }
+  })
+}
+
+test "the most plies are those that there's enough cord for" with scenarios {
+  printed = """
+    Turk's head: 3 leads, 5 bights, 3 plies
+    Handle 32 mm, band 40 mm, cord 4 mm
+    10 passes, 10 crossings
+    Cut about 1.9 m of cord, which allows for slack and two tails.
+
+    Set two rings of 5 pins, 24.0 mm apart, with a pin every 20.1 mm.
+    Hold the handle upright, and number the pins from left to right:
+    T1 to T5 at the top, and B1 to B5 at the bottom. B1 is midway between T1 and T2.
+
+    Make one end fast at T1. Each pass slants right by 1.5 pin spaces,
+    and then goes round the outside of its pin. Count only cord that is already
+    laid: "under 2" means under the next two strands that you meet.
+
+    Pass  1  T1 to B2  free run
+    Pass  2  B2 to T4  free run
+    Pass  3  T4 to B5  free run
+    Pass  4  B5 to T2  under 1
+    Pass  5  T2 to B3  under 1
+    Pass  6  B3 to T5  under 1
+    Pass  7  T5 to B1  under 1
+    Pass  8  B1 to T3  over 1, under 1
+    Pass  9  T3 to B4  over 1, under 1
+    Pass 10  B4 to T1  over 1, under 1
+
+    The ends meet at T1. That is ply 1. Pull the pins, and go on with the same end.
+
+    Ply 2  follow ply 1 round to T1, just below it, over and under the same strands
+    Ply 3  follow ply 2 round to T1, just below it, over and under the same strands
+
+    Work out the slack, and hide the ends.
+
+    """
+  with_tool(() => {
+    expect run_command("-d 32 -w 40 -c 4 --plies most --have 1.9")
+      == CommandResult { stdout: printed }
+  })
+}
+
+test "a millimetre less than the sheet would say isn't enough" with scenarios {
+  printed = """
+    Turk's head: 3 leads, 4 bights, 3 plies
+    Handle 32 mm, band 40 mm, cord 4 mm
+    8 passes, 8 crossings
+    Cut about 1.8 m of cord, which allows for slack and two tails.
+
+    Set two rings of 4 pins, 24.0 mm apart, with a pin every 25.1 mm.
+    Hold the handle upright, and number the pins from left to right:
+    T1 to T4 at the top, and B1 to B4 at the bottom. B1 is midway between T1 and T2.
+
+    Make one end fast at T1. Each pass slants right by 1.5 pin spaces,
+    and then goes round the outside of its pin. Count only cord that is already
+    laid: "under 2" means under the next two strands that you meet.
+
+    Pass 1  T1 to B2  free run
+    Pass 2  B2 to T4  free run
+    Pass 3  T4 to B1  free run
+    Pass 4  B1 to T3  over 1
+    Pass 5  T3 to B4  over 1
+    Pass 6  B4 to T2  over 1, under 1
+    Pass 7  T2 to B3  over 1, under 1
+    Pass 8  B3 to T1  over 1, under 1
+
+    The ends meet at T1. That is ply 1. Pull the pins, and go on with the same end.
+
+    Ply 2  follow ply 1 round to T1, just below it, over and under the same strands
+    Ply 3  follow ply 2 round to T1, just below it, over and under the same strands
+
+    Work out the slack, and hide the ends.
+
+    """
+  with_tool(() => {
+    expect run_command("-d 32 -w 40 -c 4 --plies most --have 1.899")
+      == CommandResult { stdout: printed }
+  })
+}
+
+fn too_short(metres: Str) -> CommandResult {
+  refused("too short: the shortest knot that fits takes {metres} m of cord")
+}
+
+test "too little cord for any knot is refused with the least length, and saves nothing"
+    with scenarios {
+  with_tool(() => {
+    expect run_command("-d 32 -w 40 -c 4 --leads 6 --have 1.1 --svg knot.svg") == too_short("1.2")
+    expect read_file("knot.svg") is none
+    expect run_command("-d 40 -w 60 -c 2 --leads 4 --bights 3 --plies most --have 0.8")
+      == too_short("0.9")
+    expect run_command("-d 40 -w 60 -c 2 --leads 4 --bights 3 --plies 5 --have 0.9")
+      == too_short("3.6")
+  })
+}
+
+test "a design that's too tight or shares a factor is refused for that first" with scenarios {
+  options = each(
+    "-d 32 -w 10 -c 4",
+    "-d 32 -w 40 -c 4 --leads 20",
+    "-d 32 -w 40 -c 4 --bights 20",
+    "-d 32 -w 40 -c 4 --leads 6 --bights 9",
+  )
+  with_tool(() => {
+    without = run_command(options)
+    expect without.exit_code == 1 and run_command("{options} --have 0.1") == without
+  })
+}
+
+test "a refusal only says that plies fit if there's enough cord for them" with scenarios {
+  no_braid = "too tight: no braid of this cord fits. Try a thinner cord or a wider band"
+  options = "-d 32 -w 40 -c 4 --plies 5"
+  with_tool(() => {
+    expect run_command("{options} --have 100000") == refused("{no_braid}. At most 4 plies fit")
+    expect run_command("{options} --have 1.9") == refused("{no_braid}. At most 3 plies fit")
+    expect run_command("{options} --have 0.1") == refused(no_braid)
+  })
+}
+
+test "no cord at all is a mistake in the options" with scenarios {
+  with_tool(() => {
+    outcome = run_command("-d 32 -w 40 -c 4 --have 0")
+    expect outcome.exit_code == 2 and outcome.stdout == "" and outcome.stderr.contains("have")
   })
 }

@@ -36,6 +36,7 @@ expect_exit 0 "$PROGRAM" --help
 expect_text out usage
 expect_text out '--plies'
 expect_text out '1 to 5, or most'
+expect_text out '--have METRES'
 
 # The picture of one ply is byte for byte what it was before there were plies.
 expect_exit 0 "$PROGRAM" -d 32 -w 40 -c 4 --plies 1 --svg knot.svg
