@@ -580,3 +580,60 @@ test "no cord at all is a mistake in the options" with scenarios {
     expect outcome.exit_code == 2 and outcome.stdout == "" and outcome.stderr.contains("have")
   })
 }
+
+// Reads a length such as "1.9 m" that comes after some words, in millimetres.
+fn length_after(text: Str, words: Str) -> Int {
+  (_, some(rest)) = text.cut_text(words) else panic("those words weren't printed")
+  (rest.cut(' ').0.replace(".", "").to_int() else panic("no length follows those words")) * 100
+}
+
+fn have_option(millimetres: Int) -> Text {
+  "--have {millimetres / 1000}.{(millimetres % 1000).zero_pad(3)}"
+}
+
+test "the shortest length that I'm told is enough, and any less isn't" with scenarios {
+  counts = each("", "--leads 6", "--bights 6", "--leads 5 --bights 4")
+  options =
+    "{each("-d 45 -w 100 -c 3", "-d 300 -w 70.5 -c 0.8")} {counts} --plies {each("1", "3", "most")}"
+  with_tool(() => {
+    refusal = run_command("{options} --have 0.001")
+    shortest = length_after(refusal.stderr, "takes ")
+    expect run_command("{options} {have_option(shortest - 1)}") == refusal
+    printed = run_command("{options} {have_option(shortest)}").stdout
+    expect length_after(printed, "Cut about ") == shortest
+  })
+}
+
+test "I'm never told to cut more than I have, and get that knot's usual sheet and picture"
+    with scenarios {
+  options = "-d 45 -w 100 -c 3 --plies {each("1", "2", "most")}"
+  millimetres = each(1_600, 2_099, 2_100, 7_500, 100_000_000)
+  with_tool(() => {
+    outcome = run_command("{options} {have_option(millimetres)} --svg have.svg")
+    expect length_after(outcome.stdout, "Cut about ") <= millimetres
+
+    title = outcome.stdout.lines()[0].words().list()
+    counts = "--leads {title[2]} --bights {title[4]} --plies {title.get(6) else "1"}"
+    expect run_command("-d 45 -w 100 -c 3 {counts} --svg counts.svg") == outcome
+    expect read_file("have.svg") is some(svg) and read_file("counts.svg") == svg
+  })
+}
+
+test "with any hank, the most plies and a refusal's advice agree with trying each number"
+    with scenarios {
+  counts = each("", "--leads 4", "--leads 5 --bights 4")
+  options = "-d 32 -w {each(10, 40, 90)} -c 4 {counts} --have {each("0.5", "1.2", "1.9", "3.1")}"
+  with_tool(() => {
+    outcomes = List.filled_by(5, at => run_command("{options} --plies {at + 1}"))
+    most = outcomes.count(outcome => outcome.exit_code == 0)
+    expect run_command("{options} --plies most") == outcomes[max(most, 1) - 1]
+    for outcome in outcomes[most..] {
+      expect outcome.exit_code == 1
+      if most == 0 or outcome.stderr.contains("too short") {
+        expect not outcome.stderr.contains("At most")
+      } else {
+        expect outcome.stderr.contains("At most {most} ")
+      }
+    }
+  })
+}

@@ -59,3 +59,13 @@ expect_text out '3 leads, 52359877 bights, 5 plies'
 expect_exit 0 "$PROGRAM" -d 500 -w 1500 -c 0.5 --plies most --svg knot.svg
 expect_text out 'Ply 5  follow ply 4'
 expect_text knot.svg '5 plies'
+
+# The longest hank of the finest cord, on the largest handle. The last knot needs far more than that.
+expect_exit 0 "$PROGRAM" -d 100000 -w 100000 -c 0.001 --have 100000 --svg knot.svg
+expect_text out '206 leads, 319 bights'
+expect_text out 'Cut about 99965.2 m'
+"$PROGRAM" -d 10000 -w 10 -c 0.001 --plies most --have 100000 2> err | head -n 4 > out
+expect_text out '409 leads, 642976 bights, 5 plies'
+expect_text out 'Cut about 100000.0 m'
+expect_exit 1 "$PROGRAM" -d 100000 -w 100000 -c 0.001 --leads 99999989 --have 100000
+expect_text err 'takes 34557516079.4 m of cord'
