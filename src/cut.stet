@@ -1,7 +1,7 @@
 // How much cord to cut for a knot, and whether the sailor has that much.
 import math { pi }
-import ./fit { Measurements, millimetres }
-import ./knot { Bights, Leads }
+import ./fit { Measurements, Plies, millimetres, strands_are_clear }
+import ./knot { Bights, Leads, min_bights, min_leads }
 
 // The length of the sailor's cord, in metres.
 pub type Hank = Decimal(3) where 0 < it <= 100_000, "must be above 0 and at most 100000 m"
@@ -15,6 +15,40 @@ const slack = 1.1
 // The length to cut, rounded up to 0.1 m.
 pub fn metres(sizes: Measurements, leads: Leads, bights: Bights) -> F64 {
   (estimate(sizes, leads, bights) / 100.0).ceil() / 10.0
+}
+
+// Taking leads, bights or plies from a knot that has room never makes it need more cord. The prover
+// can't follow `hypot`, so this is only tested, and the claims that rely on it say so.
+pub spec fn smaller_takes_no_more(sizes: Measurements) -> Bool {
+  every leads: Leads {
+    every bights: Bights {
+      if strands_are_clear(sizes, leads, bights) {
+        every plies in 1..=sizes.plies {
+          every fewer_leads in min_leads..=leads {
+            every fewer_bights in min_bights..=bights {
+              metres(Measurements { ..sizes, plies }, fewer_leads, fewer_bights)
+                <= metres(sizes, leads, bights)
+            }
+          }
+        }
+      }
+    }
+  }
+}
+
+pub proof fn compare_lengths(
+  sizes: Measurements,
+  leads: Leads,
+  bights: Bights,
+  plies: Plies,
+  fewer_leads: Leads,
+  fewer_bights: Bights,
+) {
+  require smaller_takes_no_more(sizes), strands_are_clear(sizes, leads, bights)
+  require plies <= sizes.plies, fewer_leads <= leads, fewer_bights <= bights
+
+  claim metres(Measurements { ..sizes, plies }, fewer_leads, fewer_bights)
+    <= metres(sizes, leads, bights)
 }
 
 // A length to cut, as the sailor reads it.

@@ -26,6 +26,12 @@ pub spec fn fits(sizes: Measurements, wish: Wish, leads: Int, bights: Int) -> Bo
     and strands_are_clear(sizes, leads, bights)
 }
 
+pub spec fn some_knot_has_room(sizes: Measurements, wish: Wish) -> Bool {
+  any leads: Int {
+    any bights: Int { fits(sizes, wish, leads, bights) }
+  }
+}
+
 pub spec fn is_candidate(sizes: Measurements, wish: Wish, leads: Int, bights: Int) -> Bool {
   fits(sizes, wish, leads, bights) and has_enough(sizes, wish, leads, bights)
 }
@@ -36,6 +42,11 @@ pub spec fn some_knot_fits(sizes: Measurements, wish: Wish) -> Bool {
   }
 }
 
+// The one thing that the claims below take on trust, and only if the sailor gave a length.
+pub spec fn lengths_rise(sizes: Measurements, wish: Wish) -> Bool {
+  wish.have is none or cut.smaller_takes_no_more(sizes)
+}
+
 // Of the single-cord knots that have room and that there's enough cord for, returns the one with
 // the most crossings, since that covers the handle best. A tie goes to the one with fewer leads.
 pub fn choose(sizes: Measurements, wish: Wish) -> Knot {
@@ -43,13 +54,13 @@ pub fn choose(sizes: Measurements, wish: Wish) -> Knot {
   claim never panics
   claim terminates
 
-  claim succeeds == some_knot_fits(sizes, wish)
+  claim if lengths_rise(sizes, wish) { succeeds == some_knot_fits(sizes, wish) }
   claim if succeeds { is_candidate(sizes, wish, result.leads, result.bights) }
 
   // It only refuses if nothing would fit, and nothing that would fit is fuller than its answer.
   claim every leads: Int {
     every bights: Int {
-      if is_candidate(sizes, wish, leads, bights) {
+      if lengths_rise(sizes, wish) and is_candidate(sizes, wish, leads, bights) {
         succeeds and (leads - 1) * bights <= (result.leads - 1) * result.bights
       }
     }
@@ -58,18 +69,50 @@ pub fn choose(sizes: Measurements, wish: Wish) -> Knot {
   // Nothing that would fit is just as full with fewer leads.
   claim every leads: Int {
     every bights: Int {
-      if succeeds and is_candidate(sizes, wish, leads, bights) and leads < result.leads {
+      if lengths_rise(sizes, wish)
+          and succeeds
+          and is_candidate(sizes, wish, leads, bights)
+          and leads < result.leads {
         (leads - 1) * bights < (result.leads - 1) * result.bights
       }
     }
   }
 
   // Counts that share a factor are refused for that, even if they're too tight as well, since no
-  // thinner cord would help. Any other refusal is for tightness.
+  // thinner cord would help. Any other refusal is for tightness if no knot has room, and for
+  // shortness if one has.
   claim if wish.leads is some(leads) and wish.bights is some(bights) and leads.gcd(bights) != 1 {
     fails Refusal.needs_cords(cords) and cords == leads.gcd(bights)
+  } else if some_knot_has_room(sizes, wish) {
+    succeeds or fails Refusal.too_short(_)
   } else {
-    succeeds or fails Refusal.too_tight
+    fails Refusal.too_tight
+  }
+
+  // The length in that refusal is the least that any knot with room takes.
+  claim if lengths_rise(sizes, wish) and fails Refusal.too_short(length) {
+    any leads: Int {
+      any bights: Int {
+        fits(sizes, wish, leads, bights) and cut.metres(sizes, leads, bights) == length
+      }
+    }
+  }
+
+  claim every leads: Int {
+    every bights: Int {
+      if lengths_rise(sizes, wish)
+          and fails Refusal.too_short(length)
+          and fits(sizes, wish, leads, bights) {
+        length <= cut.metres(sizes, leads, bights)
+      }
+    }
+  }
+
+  // If he comes back with that much cord he gets a knot, and with any less he doesn't.
+  claim every have: Hank {
+    if lengths_rise(sizes, wish) and fails Refusal.too_short(length) {
+      some_knot_fits(sizes, Wish { ..wish, have }) == cut.is_enough(have, length)
+    }
   }
 
   if wish.leads is some(leads) and wish.bights is some(bights) and leads.gcd(bights) > 1 {
@@ -77,6 +120,7 @@ pub fn choose(sizes: Measurements, wish: Wish) -> Knot {
   }
 
   fewest = fewest_counts(sizes, wish) else fail Refusal.too_tight
+  proof fewest_is_shortest(sizes, wish, fewest.0, fewest.1)
   (leads, bights) =
     fullest_counts(sizes, wish) else fail Refusal.too_short(cut.metres(sizes, fewest.0, fewest.1))
   Knot.of(leads, bights) else panic("the search skips counts with a common factor")
@@ -89,9 +133,11 @@ pub fn most_plies(sizes: Measurements, wish: Wish) -> Plies? {
   claim terminates
 
   // That many fit, and so do fewer, but no more do.
-  claim every plies: Plies {
-    some_knot_fits(Measurements { ..sizes, plies }, wish)
-      == (result is some(most) and plies <= most)
+  claim if (every plies: Plies { lengths_rise(Measurements { ..sizes, plies }, wish) }) {
+    every plies: Plies {
+      some_knot_fits(Measurements { ..sizes, plies }, wish)
+        == (result is some(most) and plies <= most)
+    }
   }
 
   for plies in reverse 1..max_plies + 1 {
@@ -106,9 +152,34 @@ pub fn most_plies(sizes: Measurements, wish: Wish) -> Plies? {
 
 // No knot that fits has fewer leads or fewer bights than this one, so none takes less cord.
 fn fewest_counts(sizes: Measurements, wish: Wish) -> (Leads, Bights)? {
+  claim if result is some(counts) { fits(sizes, wish, counts.0, counts.1) }
+  claim every leads: Int {
+    every bights: Int {
+      if fits(sizes, wish, leads, bights) {
+        result is some(counts) and counts.0 <= leads and counts.1 <= bights
+      }
+    }
+  }
+
   for leads in (wish.leads else min_leads)..(wish.leads else max_count) + 1 {
+    invariant every tried in min_leads..leads {
+      every bights: Int { not fits(sizes, wish, tried, bights) }
+    }
+
+    // If both counts are free, the very first pair has no common factor. So only one ever goes up.
+    invariant wish.leads is not none or wish.bights is not none or leads == min_leads
+
     for bights in (wish.bights else min_bights)..(wish.bights else max_count) + 1 {
-      if not sizes.has_room(leads, bights) { return none }
+      invariant every tried in (wish.bights else min_bights)..bights { leads.gcd(tried) != 1 }
+      invariant wish.leads is not none
+        or bights == (wish.bights else min_bights)
+        or wish.bights is not none
+
+      if not sizes.has_room(leads, bights) {
+        proof more_strands_are_tighter(sizes, leads, bights)
+        return none
+      }
+
       if leads.gcd(bights) == 1 { return (leads, bights) }
     }
   }
@@ -120,7 +191,7 @@ fn fullest_counts(sizes: Measurements, wish: Wish) -> (Leads, Bights)? {
   claim if result is some(counts) { is_candidate(sizes, wish, counts.0, counts.1) }
   claim every leads: Int {
     every bights: Int {
-      if is_candidate(sizes, wish, leads, bights) {
+      if lengths_rise(sizes, wish) and is_candidate(sizes, wish, leads, bights) {
         result is some(counts)
           and (leads - 1) * bights <= (counts.0 - 1) * counts.1
           and (leads >= counts.0 or (leads - 1) * bights < (counts.0 - 1) * counts.1)
@@ -139,20 +210,24 @@ fn fullest_counts(sizes: Measurements, wish: Wish) -> (Leads, Bights)? {
 
     invariant every tried in min_leads..leads {
       every bights: Int {
-        if is_candidate(sizes, wish, tried, bights) { (tried - 1) * bights <= most_crossings }
+        if lengths_rise(sizes, wish) and is_candidate(sizes, wish, tried, bights) {
+          (tried - 1) * bights <= most_crossings
+        }
       }
     }
 
     invariant if best is some(counts) {
       every tried in min_leads..counts.0 {
         every bights: Int {
-          if is_candidate(sizes, wish, tried, bights) { (tried - 1) * bights < most_crossings }
+          if lengths_rise(sizes, wish) and is_candidate(sizes, wish, tried, bights) {
+            (tried - 1) * bights < most_crossings
+          }
         }
       }
     }
 
     if not has_room_and_cord(sizes, wish, leads, fewest_bights) {
-      proof more_strands_are_tighter(sizes, leads, fewest_bights)
+      proof more_strands_need_more(sizes, wish, leads, fewest_bights)
       break
     }
 
@@ -183,11 +258,15 @@ fn most_bights(
   require fewest >= min_bights
 
   claim if result is some(found) {
-    fewest <= found <= most and leads.gcd(found) == 1 and strands_are_clear(sizes, leads, found)
+    fewest <= found <= most
+      and leads.gcd(found) == 1
+      and has_room_and_cord(sizes, wish, leads, found)
   }
 
   claim every bights in fewest..=most {
-    if leads.gcd(bights) == 1 and strands_are_clear(sizes, leads, bights) {
+    if lengths_rise(sizes, wish)
+        and leads.gcd(bights) == 1
+        and has_room_and_cord(sizes, wish, leads, bights) {
       result is some(found) and bights <= found
     }
   }
@@ -195,7 +274,7 @@ fn most_bights(
   var best: Bights? = none
   for bights in fewest..most + 1 {
     if not has_room_and_cord(sizes, wish, leads, bights) {
-      proof more_strands_are_tighter(sizes, leads, bights)
+      proof more_strands_need_more(sizes, wish, leads, bights)
       break
     }
 
@@ -224,17 +303,53 @@ proof fn more_strands_are_tighter(sizes: Measurements, leads: Leads, bights: Big
   }
 }
 
-// Whichever knot has room for some plies has room for fewer.
+// It can stop at the first that takes too much cord as well.
+proof fn more_strands_need_more(sizes: Measurements, wish: Wish, leads: Leads, bights: Bights) {
+  require not has_room_and_cord(sizes, wish, leads, bights)
+
+  claim every more_leads in leads..=max_count {
+    every more_bights in bights..=max_count {
+      if lengths_rise(sizes, wish) and strands_are_clear(sizes, more_leads, more_bights) {
+        not has_enough(sizes, wish, more_leads, more_bights)
+      }
+    }
+  } by {
+    fewer_strands_are_clear(sizes, leads, bights, more_leads, more_bights)
+    if wish.have is not none {
+      cut.compare_lengths(sizes, more_leads, more_bights, sizes.plies, leads, bights)
+    }
+  }
+}
+
+// Of the knots that fit, the one with the fewest leads and bights takes the least cord.
+proof fn fewest_is_shortest(sizes: Measurements, wish: Wish, leads: Leads, bights: Bights) {
+  claim every more_leads in leads..=max_count {
+    every more_bights in bights..=max_count {
+      if cut.smaller_takes_no_more(sizes) and fits(sizes, wish, more_leads, more_bights) {
+        cut.metres(sizes, leads, bights) <= cut.metres(sizes, more_leads, more_bights)
+      }
+    }
+  } by {
+    cut.compare_lengths(sizes, more_leads, more_bights, sizes.plies, leads, bights)
+  }
+}
+
+// Whichever knot has room and cord for some plies has them for fewer.
 proof fn fewer_plies_fit(sizes: Measurements, wish: Wish) {
   claim every plies: Plies {
     every leads: Int {
       every bights: Int {
-        if plies < sizes.plies and is_candidate(sizes, wish, leads, bights) {
+        if lengths_rise(sizes, wish)
+            and plies < sizes.plies
+            and is_candidate(sizes, wish, leads, bights) {
           is_candidate(Measurements { ..sizes, plies }, wish, leads, bights)
         }
       }
     }
   } by {
     fewer_plies_are_clear(sizes, plies, leads, bights)
+    if wish.have is not none {
+      cut.compare_lengths(sizes, leads, bights, plies, leads, bights)
+    }
   }
 }

@@ -87,11 +87,11 @@ fn write_design(sizes: Measurements, knot: Knot, svg: Path?) {
   io.with_stdout(add => sheet.write(sizes, knot, line => add("{line}\n")))
 }
 
-// The knot is chosen for the measurements and counts that the sailor gave.
+// The knot is chosen for the measurements, counts and length of cord that the sailor gave.
 claim before design.choose(sizes, wish) {
   any cli.read<Options>(_) returned options {
     (sizes.diameter, sizes.width, sizes.cord) == (options.diameter, options.width, options.cord)
-      and (wish.leads, wish.bights) == (options.leads, options.bights)
+      and (wish.leads, wish.bights, wish.have) == (options.leads, options.bights, options.have)
   }
 }
 
@@ -109,6 +109,15 @@ claim before design.choose(sizes, wish) {
 claim before design.choose(_, _) { not design.choose called }
 claim before picture.draw(sizes, knot) { design.choose(sizes) returned knot }
 claim before sheet.write(sizes, knot, _) { design.choose(sizes) returned knot }
+
+// He never gets the sheet for a knot that takes more cord than he said he has.
+claim before sheet.write(sizes, knot, _) {
+  any cli.read<Options>(_) returned options {
+    if options.have is some(have) {
+      cut.is_enough(have, cut.metres(sizes, knot.leads, knot.bights))
+    }
+  }
+}
 
 // If the design is refused, nothing is saved.
 claim before io.save_or_print(_, _) { design.choose returned _ }
