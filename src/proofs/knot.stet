@@ -63,8 +63,8 @@ proof fn cord_reaches_next_pin(leads: Leads, bights: Bights) {
   claim trips_to_next_pin(leads, bights) * leads % bights == 1
 
   found = euclid(leads, bights)
-  remainder_is(leads, found.divisor, found.a_quotient, 0)
-  remainder_is(bights, found.divisor, found.b_quotient, 0)
+  remainder_is(leads, found.divisor, found.a_quotient, 0)   // Its divisor goes into the leads,
+  remainder_is(bights, found.divisor, found.b_quotient, 0)  // and into the bights.
 
   // It divides both counts, and they have no common factor.
   prove found.divisor == 1
