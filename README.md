@@ -34,8 +34,17 @@ tie the first ply round the pins, and follow it round for the others. The length
 all, and the picture shows them all, with ply 1 in red. If you ask for too many, the refusal says how
 many fit.
 
-It exits with 1 if the design is too tight or would take several cords, 2 for a mistake in the
-options, and 3 if it can't write its output. A closed pipe, as with `| head`, ends it with 141.
+To use the cord that you have, give its length in metres:
+
+    out/collar -d 45 -w 100 -c 3 --plies 3 --have 7.5
+
+The fullest knot here would take 8.4 m, so it picks the fullest that you have enough for: 9 leads and
+8 bights, at 7.1 m. `--plies most` keeps within your cord too. If it's too short for any knot, the
+refusal says how much the shortest takes.
+
+It exits with 1 if the design is too tight, would take several cords or needs more than you have, 2
+for a mistake in the options, and 3 if it can't write its output. A closed pipe, as with `| head`,
+ends it with 141.
 
 ## What's proved
 - The leads and bights have no common factor. The cord starts at T1, never jumps, goes round each
@@ -45,21 +54,28 @@ options, and 3 if it can't write its output. A closed pipe, as with `| head`, en
 - Each pass's list of moves has only cord that's already laid, in the order that it's met, and each
   crossing is in exactly one list, once. Grouping the moves, as in "under 2", changes none of them.
 - The chosen knot has at least 3 leads and 2 bights, keeps any counts that you gave, and passes the
-  spacing formula in src/fit.stet. No other such knot has more crossings, or as many with fewer
-  leads.
-- A design is refused only if there's no such knot. If you gave two counts that share a factor, it's
-  refused for that, with the right number of cords. Any other refusal is for being too tight.
+  spacing formula in src/fit.stet. If you gave `--have`, its length to cut is no more than that, and
+  no sheet is begun for a knot whose length is more.
+- † No other such knot has more crossings, or as many with fewer leads, and a design is refused only
+  if there's no such knot.
+- If you gave two counts that share a factor, it's refused for that, with the right number of cords.
+  Any other refusal is for being too tight if no knot has room, and too short if one has.
+- † The length in a refusal for being too short is the least that any knot with room takes, for your
+  counts and plies. With that much cord there's a knot for you, and with any less there isn't.
 - The formula is given the band's width less one cord for each ply, and the way round the handle
   along the middle of the cord, which is rounded down by less than 0.002 mm. Whatever the formula
   says, a knot that passes has a thickness of the band's width for each lead, and two of that way
   round for each bight. Each bight also has more of that way round than a whole strand's width.
-- The most plies that fit are worked out exactly: that number and every smaller one are accepted,
+- † The most plies that fit are worked out exactly: that number and every smaller one are accepted,
   and every larger one is refused. `--plies most` uses that number, or one ply if there's none.
 - Choosing a knot always ends, and can't crash. Nor can listing a pass's moves crash, given enough
   memory.
 - The knot is chosen from the options as they were read, and the sheet and the picture are both
   given that knot and those sizes. Nothing is saved for a refused design, and if you asked for a
   picture, the sheet isn't begun until a save has succeeded.
+
+† With `--have`, these assume that taking leads, bights or plies from a knot that has room never makes
+it need more cord, which is only tested. Without `--have`, they assume nothing.
 
 The proofs stop there: they don't cover reading the options, or turning a knot into words and SVG.
 
@@ -72,6 +88,11 @@ The proofs stop there: they don't cover reading the options, or turning a knot i
   three dimensions, and has to leave both tails and at least 3% of slack. With 2 to 5 plies, it's
   compared with the plies as they're drawn, plus their dives, in crowded and open knots from the
   steepest to the shallowest, and has to leave both tails and 2%.
+- That a smaller knot never takes more cord. It's tried from the least sizes and counts to the
+  greatest, and where the difference is down to a float's last digits. The choice with `--have` is
+  also compared with a search of every pair of counts, with just enough for each and just too little.
+- That the length which is compared with `--have` is the one that the sheet or the refusal prints.
+  The comparison is in floats, and is tried at every 0.1 m up to 100,000 m, and a millimetre below.
 - The distances between pins, and that stepping them off leads back to the first.
 - The picture of one ply. A script works the instructions out again from the SVG, and compares them. It also
   checks that the band is in proportion and isn't cut off, and that each pin touches the inside of
