@@ -31,8 +31,8 @@ To double or triple the knot, give `--plies`, from 1 to 5, or `--plies most` for
 
 That leaves room for three cords side by side in each strand, so it picks 3 leads and 5 bights. You
 tie the first ply round the pins, and follow it round for the others. The length to cut is for them
-all, and the picture shows them all, with ply 1 in red. If you ask for too many, the refusal says how
-many fit.
+all, and the picture shows them all, with ply 1 in red. If there's no room for that many, the refusal
+says how many fit.
 
 To use the cord that you have, give its length in metres:
 
@@ -40,7 +40,8 @@ To use the cord that you have, give its length in metres:
 
 The fullest knot here would take 8.4 m, so it picks the fullest that you have enough for: 9 leads and
 8 bights, at 7.1 m. `--plies most` keeps within your cord too. If it's too short for any knot, the
-refusal says how much the shortest takes.
+refusal says how much the shortest takes. If there's no room for your plies, the number that's said
+to fit counts only those that you have enough cord for.
 
 It exits with 1 if the design is too tight, would take several cords or needs more than you have, 2
 for a mistake in the options, and 3 if it can't write its output. A closed pipe, as with `| head`,
@@ -53,31 +54,35 @@ ends it with 141.
   crossing, one over and one under.
 - Each pass's list of moves has only cord that's already laid, in the order that it's met, and each
   crossing is in exactly one list, once. Grouping the moves, as in "under 2", changes none of them.
-- The chosen knot has at least 3 leads and 2 bights, keeps any counts that you gave, and passes the
-  spacing formula in src/fit.stet. If you gave `--have`, its length to cut is no more than that, and
-  no sheet is begun for a knot whose length is more.
-- † No other such knot has more crossings, or as many with fewer leads, and a design is refused only
-  if there's no such knot.
-- If you gave two counts that share a factor, it's refused for that, with the right number of cords.
+- The chosen knot has at least 3 leads and 2 bights, keeps any counts that you gave, and has room.
+- You get no sheet for a knot that takes more cord than you have.
+- † You get the knot with the most crossings, of those that keep your counts, have room and take no
+  more cord than you have. A tie goes to fewer leads. You're refused only if there's no such knot.
+- If you gave two counts that share a factor, you're refused for that, with the right number of cords.
   Any other refusal is for being too tight if no knot has room, and too short if one has.
-- † The length in a refusal for being too short is the least that any knot with room takes, for your
-  counts and plies. With that much cord there's a knot for you, and with any less there isn't.
-- The formula is given the band's width less one cord for each ply, and the way round the handle
-  along the middle of the cord, which is rounded down by less than 0.002 mm. Whatever the formula
-  says, a knot that passes has a thickness of the band's width for each lead, and two of that way
-  round for each bight. Each bight also has more of that way round than a whole strand's width.
+- † If your cord is too short, the length in the refusal is the least that any knot with room takes,
+  for your counts and plies. That much cord gets you a knot, and any less doesn't.
 - † The most plies that fit are worked out exactly: that number and every smaller one are accepted,
   and every larger one is refused. `--plies most` uses that number, or one ply if there's none.
+- In a knot that has room, the leads fit side by side across the band, at one cord each. Round the
+  handle, each bight has space for two cords, and for more than all of a strand's plies.
+- The way round the handle is measured along the middle of the cord, and rounded down by less than
+  0.002 mm. The width that a strand crosses is the band's, less one cord for each ply.
 - Choosing a knot always ends, and can't crash. Nor can listing a pass's moves crash, given enough
   memory.
 - The knot is chosen from the options as they were read, and the sheet and the picture are both
   given that knot and those sizes. Nothing is saved for a refused design, and if you asked for a
   picture, the sheet isn't begun until a save has succeeded.
 
-† With `--have`, these assume that taking leads, bights or plies from a knot that has room never makes
-it need more cord, which is only tested. Without `--have`, they assume nothing.
-
-The proofs stop there: they don't cover reading the options, or turning a knot into words and SVG.
+These rules rely on things that are only tested:
+- A knot "has room" if it passes the spacing formula in src/fit.stet. That the formula measures the
+  real gap between strands isn't proved.
+- The cord that a knot "takes" is the program's length to cut. It isn't proved that this is enough
+  to tie the knot, or that it's compared correctly with `--have`.
+- With `--have`, the rules marked † assume that a knot with fewer leads, bights or plies never takes
+  more cord. Without `--have`, they don't need that.
+- The proofs don't cover reading the options, or writing the sheet, the picture and the refusals. So
+  they're about the numbers and moves that are worked out, and not how those are printed.
 
 ## What's only tested
 - That the spacing formula measures the gap between strands. It's compared with trigonometry at the
