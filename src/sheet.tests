@@ -1,5 +1,6 @@
 import ./crowded
 import ./design
+import ./fit { Length }
 import ./knot { Bights, Leads }
 import ./strand { Strand }
 
@@ -22,10 +23,14 @@ expect travel(knot_of(5, 4)) == "2.5 pin spaces"
 expect travel(knot_of(8, 3)) == "1 full turn and 1 pin space"
 expect travel(knot_of(9, 2)) == "2 full turns and 0.5 pin spaces"
 
+fn word_after(text: Str, words: Str) -> Text {
+  (_, some(rest)) = text.cut_text(words) else panic("the sheet doesn't have those words")
+  rest.words().first() else panic("nothing follows those words")
+}
+
 // Reads the number that comes after some words on the sheet.
 fn figure(text: Str, words: Str) -> F64 {
-  (_, some(rest)) = text.cut_text(words) else panic("the sheet doesn't have those words")
-  rest.words().first()?.to_float() else panic("no number follows those words")
+  word_after(text, words).to_float() else panic("no number follows those words")
 }
 
 data Sample { sizes: Measurements, knot: Knot, diameter: F64, width: F64, cord: F64 }
@@ -156,12 +161,49 @@ test "the pins go once round the handle, and cord outside them makes up the band
   }
 }
 
+// Stepping off is checked without floats, by counting in this many decimal places of a millimetre.
+const fine_places = 21
+
+fn power_of_ten(exponent: Int) -> i128 {
+  var power = i128(1)
+  for _ in 0..exponent { power *= 10 }
+  power
+}
+
+// The printed distance is the true one, rounded to the first place at which it leads back to T1.
+fn step_off(sizes: Measurements, knot: Knot) {
+  (whole, some(decimals)) = word_after(preface(sizes, knot), "a pin every").cut('.')
+    else panic("the distance has no decimal places")
+  digits = "{whole}{decimals}".to_int() else panic("the distance isn't a number")
+  circle = i128(sizes.diameter.units) * 3_141_592_653_589_793_238
+  cord = i128(sizes.cord.units) * power_of_ten(fine_places - 3)
+  for places in 1..=decimals.size {
+    per_digit = i128(knot.bights) * power_of_ten(fine_places - places)
+    rounded = (circle + per_digit / 2) / per_digit
+    comes_back = -cord <= 10 * (rounded * per_digit - circle) <= cord
+    expect comes_back == (places == decimals.size)
+    if comes_back { expect rounded == i128(digits) }
+  }
+}
+
 test "a sailor who steps off the pins by the printed distance comes back to the first" {
   sizes = Measurements { diameter: each(19, 32, 50), width: 10, cord: each(0.01, 0.5, 1) }
-  knot = design.choose(sizes, design.Wish {})
-  circle = pi * F64(sizes.diameter.units) / 1000.0
-  stepped_off = figure(preface(sizes, knot), "a pin every") * F64(knot.bights)
-  expect (stepped_off - circle).abs() <= circle / F64(knot.bights) / 4.0
+  step_off(sizes, design.choose(sizes, design.Wish {}))
+}
+
+// It takes a step for each bight to make a knot, so the largest count is left to test/run.sh.
+type FewBights = Int where 2 <= it <= 100_000
+
+test "stepping off comes back to the first pin on any handle" (
+  diameter: Length,
+  bights: FewBights,
+) {
+  knot = Knot.of(3, bights) else Knot.of(5, bights) else return
+  var sizes = Measurements { diameter, width: 100_000, cord: 0.001 }
+  while sizes.has_room(knot.leads, knot.bights) {
+    step_off(sizes, knot)
+    sizes.cord *= 2
+  }
 }
 
 // Reads "over 1, under 2" as [true, false, false].
