@@ -24,6 +24,8 @@
 10. I'm never told to cut more cord than I have.
 11. If I'm told that the shortest knot takes some length, that much cord is enough for it, and any
     less isn't.
+12. Stepping off the printed distance all the way round brings me back to within a tenth of my cord's
+    thickness of the first pin.
 
 ## Other rules
 - A knot has at least 3 leads, since a braid needs three strands, and at least 2 bights.
@@ -53,8 +55,9 @@
   round the pins can use about half of that tenth.
 - Only the first ply goes round the pins, and the others lie below it, so the rings are the band's
   width less N + 1 thicknesses apart. The sheet lists and counts the first ply's passes and crossings.
-- A distance between pins is given to 0.1 mm, or more finely if stepping it off all the way round
-  would miss by more than a quarter of that distance.
+- The distance between pins has the fewest decimal places, at least one, that keep rule 12. The
+  distance between the rings is given to 0.1 mm, or more finely if that would be out by more than a
+  quarter of it.
 - No design is refused for being too loose.
 - In the finished knot, the first pass is on top at its first crossing.
 - In the picture of one ply, a pin touches the inside of its bight. In a narrow bight, that puts it

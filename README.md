@@ -98,7 +98,8 @@ These rules rely on things that are only tested:
   also compared with a search of every pair of counts, with just enough for each and just too little.
 - That the length which is compared with `--have` is the one that the sheet or the refusal prints.
   The comparison is in floats, and is tried at every 0.1 m up to 100,000 m, and a millimetre below.
-- The distances between pins, and that stepping them off leads back to the first.
+- The distances between pins. On handles of any size, stepping off the printed one has to lead back
+  to within a tenth of a cord of the first pin, and with fewer decimal places it has to miss.
 - The picture of one ply. A script works the instructions out again from the SVG, and compares them. It also
   checks that the band is in proportion and isn't cut off, and that each pin touches the inside of
   its bight and overlaps no cord. It reads coordinates, and doesn't render them.

@@ -46,11 +46,6 @@ fn finish(plies: Plies) -> Text {
 
 fn preface(sizes: Measurements, knot: Knot) -> Text {
   length = cut.metres(sizes, knot.leads, knot.bights)
-  pin_gap = pi * millimetres(sizes.diameter.units) / F64(knot.bights)
-
-  // The first ply goes round the outside of the pins, and the others lie below it. So there's one
-  // thickness above the top ring, and one for each ply below the bottom ring.
-  ring_gap = millimetres(sizes.width.units - (sizes.plies + 1) * sizes.cord.units)
   alignment = if knot.leads % 2 == 0 { "straight below T1" } else { "midway between T1 and T2" }
   """
     {title(knot, sizes.plies)}
@@ -58,7 +53,7 @@ fn preface(sizes: Measurements, knot: Knot) -> Text {
     {knot.passes()} passes, {knot.crossings()} crossings
     Cut about {cut.text(length)} of cord, which allows for slack and two tails.
 
-    Set two rings of {knot.bights} pins, {distance(ring_gap, 1)} mm apart, with a pin every {distance(pin_gap, knot.bights)} mm.
+    Set two rings of {knot.bights} pins, {ring_gap(sizes)} mm apart, with a pin every {pin_gap(sizes, knot)} mm.
     Hold the handle upright, and number the pins from left to right:
     T1 to T{knot.bights} at the top, and B1 to B{knot.bights} at the bottom. B1 is {alignment}.
 
@@ -69,13 +64,28 @@ fn preface(sizes: Measurements, knot: Knot) -> Text {
     """
 }
 
-// A gap that the sailor measures out `times` in a row, so its rounding error adds up. It gets as
-// many decimal places as it takes to leave him within a quarter of a gap at the end.
-fn distance(gap: F64, times: Int) -> Text {
-  var places = 1, scaled = gap * 10.0
-  while (scaled.round() - scaled).abs() * F64(times) > scaled / 4.0 {
+// The first ply goes round the outside of the pins, and the others lie below it. So there's one
+// thickness above the top ring, and one for each ply below the bottom ring.
+fn ring_gap(sizes: Measurements) -> Text {
+  gap = millimetres(sizes.width.units - (sizes.plies + 1) * sizes.cord.units)
+  distance(gap, gap / 4.0)
+}
+
+// The sailor steps this off once for each pin, and all its rounding error ends up in the last gap.
+// Together, the steps may be out by a tenth of the cord's thickness.
+fn pin_gap(sizes: Measurements, knot: Knot) -> Text {
+  pins = F64(knot.bights)
+  gap = pi * millimetres(sizes.diameter.units) / pins
+  distance(gap, millimetres(sizes.cord.units) / 10.0 / pins)
+}
+
+// Rounds a gap to the fewest decimal places, at least one, that change it by at most `tolerance`.
+fn distance(gap: F64, tolerance: F64) -> Text {
+  var places = 1, scaled = gap * 10.0, scaled_tolerance = tolerance * 10.0
+  while (scaled.round() - scaled).abs() > scaled_tolerance {
     places += 1
     scaled *= 10.0
+    scaled_tolerance *= 10.0
   }
 
   gap.to_fixed(places)

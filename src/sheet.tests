@@ -14,10 +14,10 @@ expect subtitle(Measurements { diameter: 100, width: 40.5, cord: 4.762 })
   == "Handle 100 mm, band 40.5 mm, cord 4.762 mm"
 
 expect preface(Measurements { diameter: 32, width: 10, cord: 0.5 }, knot_of(17, 80))
-  .contains("80 pins, 9.0 mm apart, with a pin every 1.26 mm")
+  .contains("80 pins, 9.0 mm apart, with a pin every 1.257 mm")
 
 expect preface(Measurements { diameter: 0.032, width: 0.04, cord: 0.004 }, knot_of(9, 10))
-  .contains("10 pins, 0.03 mm apart, with a pin every 0.01 mm")
+  .contains("10 pins, 0.03 mm apart, with a pin every 0.01005 mm")
 
 expect travel(knot_of(5, 4)) == "2.5 pin spaces"
 expect travel(knot_of(8, 3)) == "1 full turn and 1 pin space"

@@ -45,7 +45,7 @@ expect_text sum '3489960930 14187'
 
 # The largest handle in the finest cord. Its sheet is too long to wait for, so this reads the top.
 "$PROGRAM" -d 100000 -w 100000 -c 0.001 --leads 3 --bights 157079633 2> err | head -n 14 > out
-expect_text out 'a pin every 0.001999999996'
+expect_text out 'a pin every 0.001999999996 mm'
 expect_text out 'free run'
 
 # On a mast wrapped in thread, the moves still add up to the crossings.
