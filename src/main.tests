@@ -748,3 +748,12 @@ test "a thinner cord can need another decimal place between the same pins" with 
       == CommandResult { stdout: printed }
   })
 }
+
+test "a refusal doesn't suggest a wider band or other counts that can't help" with scenarios {
+  with_tool(() => {
+    expect run_command("-d 10 -w 100 -c 4 --plies 5")
+      == refused("too tight: no braid of this cord fits. Try a thinner cord. At most 4 plies fit")
+    expect run_command("-d 32 -w 10 -c 4 --leads 3")
+      == refused("too tight: no braid of this cord fits. Try a thinner cord or a wider band")
+  })
+}
