@@ -757,3 +757,43 @@ test "a refusal doesn't suggest a wider band or other counts that can't help" wi
       == refused("too tight: no braid of this cord fits. Try a thinner cord or a wider band")
   })
 }
+
+// With next to no cord, every knot that has room is too short, so no huge sheet is printed.
+fn finds_room(options: Str) -> Bool {
+  outcome = run_command("{options} --have 0.001")
+  expect outcome.exit_code == 1
+  outcome.stderr.starts_with("collar: too short")
+}
+
+// What the sailor could try in place of each option, out to its limit.
+const other_cords = ["0.001", "0.1", "3"]
+const other_widths = ["120", "100000"]
+const other_pairs = ["", "--leads 4", "--bights 3"]
+
+// Makes each change alone, and expects a refusal for tightness to name just those that give room.
+fn follow_advice(diameter: Str, width: Str, cord: Str, counts: Str, plies: Str) {
+  options = "-d {diameter} -w {width} -c {cord} {counts} --plies {plies}"
+  if not run_command("{options} --have 0.001").stderr.contains("too tight") { return }
+
+  fixed = "-d {diameter} --plies {plies.replace("most", "1")}"
+  by_counts = other_pairs.any(other => finds_room("{fixed} -w {width} -c {cord} {other}"))
+  by_cord = other_cords.any(other => finds_room("{fixed} -w {width} -c {other} {counts}"))
+  by_width = other_widths.any(other => finds_room("{fixed} -w {other} -c {cord} {counts}"))
+  for have in ["", "--have 0.001", "--have 1.9"] {
+    refusal = run_command("{options} {have}").stderr
+    expect refusal.contains("other leads or bights") == by_counts
+    expect refusal.contains("no braid of this cord fits") == not by_counts
+    expect refusal.contains("a thinner cord") == by_cord
+    expect refusal.contains("a wider band") == (by_width and not by_counts)
+    expect refusal.contains("Try") == (by_counts or by_cord or by_width)
+  }
+}
+
+test "what I'm told to try is what gives a knot room" with scenarios {
+  (diameter, cord) = each(("0.001", "0.001"), ("0.002", "4"), ("10", "4"), ("32", "0.001"))
+  width = each("0.002", "0.02", "10", "100")
+  counts = each("", "--leads 3", "--leads 30", "--bights 20", "--leads 5 --bights 4")
+  with_tool(() => {
+    for plies in ["most", "2", "5"] { follow_advice(diameter, width, cord, counts, plies) }
+  })
+}
