@@ -26,6 +26,7 @@
     less isn't.
 12. Stepping off the printed distance all the way round brings me back to within a tenth of my cord's
     thickness of the first pin.
+13. If a refusal tells me to try something, that change alone can give a knot room.
 
 ## Other rules
 - A knot has at least 3 leads, since a braid needs three strands, and at least 2 bights.
@@ -39,6 +40,11 @@
 - Counts that share a factor are refused for that, even if they're too tight as well, and a design
   is only too short if some knot has room. If every number of plies would be refused, `--plies most`
   is refused as one ply is.
+- A change helps if making it alone, within the options' limits, gives some knot room for the plies
+  that I asked for (one for `most`), whatever `--have` is. A thinner cord or a wider band has to do
+  that with my counts. Other counts are one change, even if both leads and bights have to differ.
+- If other counts help, "too tight" suggests them, and a thinner cord if that helps. Otherwise it
+  says that no braid of this cord fits, and suggests whichever of a thinner cord and a wider band help.
 - `--have` is from 0.001 to 100,000 m, with at most three decimal places. It's compared with the
   length to cut as the sheet prints it, so 1.899 isn't enough for "Cut about 1.9 m".
 - A refusal for being too short gives the least length to cut for the counts and plies that were

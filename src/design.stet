@@ -150,6 +150,10 @@ pub fn most_plies(sizes: Measurements, wish: Wish) -> Plies? {
   none
 }
 
+pub fn has_room_for_a_knot(sizes: Measurements, wish: Wish) -> Bool {
+  fewest_counts(sizes, wish) is not none
+}
+
 // No knot that fits has fewer leads or fewer bights than this one, so none takes less cord.
 fn fewest_counts(sizes: Measurements, wish: Wish) -> (Leads, Bights)? {
   claim if result is some(counts) { fits(sizes, wish, counts.0, counts.1) }

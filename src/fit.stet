@@ -6,6 +6,9 @@ import ./knot { Bights, Leads, max_count }
 // Millimetres. The limit of 100 metres keeps the exact test in `has_room` within an i128.
 pub type Length = Decimal(3) where 0 < it <= 100_000, "must be above 0 and at most 100000 mm"
 
+pub const min_length: Length = 0.001
+pub const max_length: Length = 100_000
+
 pub const max_plies = 5
 
 // How many cords lie side by side in each strand.

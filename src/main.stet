@@ -3,6 +3,7 @@
 import cli
 import io
 import system
+import ./advice
 import ./cut { Hank }
 import ./design { Refusal, Wish }
 import ./fit { Length, Measurements, Plies }
@@ -64,12 +65,25 @@ fn explain(refusal: Refusal, sizes: Measurements, wish: Wish) -> Text {
     :needs_cords(cords) =>
       "the leads and bights share a factor of {cords}, so that knot takes {cords} cords, not one"
     :too_short(length) => "too short: the shortest knot that fits takes {cut.text(length)} of cord"
-    :too_tight if wish.leads is none and wish.bights is none =>
-      "too tight: no braid of this cord fits. Try a thinner cord or a wider band"
-        + plies_advice(sizes, wish)
-    :too_tight => "too tight for this cord. Try other leads or bights, or a thinner cord"
-      + plies_advice(sizes, wish)
+    :too_tight => too_tight_message(sizes, wish) + plies_advice(sizes, wish)
   }
+}
+
+fn too_tight_message(sizes: Measurements, wish: Wish) -> Text {
+  thinner_helps = advice.thinner_cord_helps(sizes, wish)
+  if advice.other_counts_help(sizes) {
+    or_thinner = if thinner_helps { ", or a thinner cord" } else { "" }
+    return "too tight for this cord. Try other leads or bights{or_thinner}"
+  }
+
+  what_to_try = match (thinner_helps, advice.wider_band_helps(sizes, wish)) {
+    (true, true) => ". Try a thinner cord or a wider band"
+    (true, false) => ". Try a thinner cord"
+    (false, true) => ". Try a wider band"
+    (false, false) => ""
+  }
+
+  "too tight: no braid of this cord fits{what_to_try}"
 }
 
 // Ends the message for a design that's too tight. Any plies that fit are fewer than were asked for.

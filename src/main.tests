@@ -246,7 +246,7 @@ test "a refusal says how many plies would fit" with scenarios {
     expect run_command("-d 32 -w 50.8 -c 4 --leads 5 --bights 4 --plies 3")
       == refused("{other_counts}. At most 2 plies fit")
     expect run_command("-d 20 -w 24 -c 6 --leads 3 --bights 4 --plies 4")
-      == refused("{other_counts}. At most 1 ply fits")
+      == refused("too tight: no braid of this cord fits. Try a thinner cord. At most 1 ply fits")
     expect run_command("-d 32 -w 40 -c 4 --plies 5") == refused("{no_braid}. At most 4 plies fit")
     expect run_command("-d 32 -w 10 -c 4 --plies 2") == refused(no_braid)
   })
@@ -351,10 +351,12 @@ test "the most plies, and a refusal's advice, agree with trying each number" wit
     expect run_command("{options} --plies most") == outcomes[max(most, 1) - 1]
     for outcome in outcomes[most..] {
       expect outcome.exit_code == 1
-      expect if most == 0 {
-        outcome == outcomes[0]
-      } else {
+      expect if most > 0 {
         outcome.stderr.contains("At most {most} ")
+      } else if outcomes[0].stderr.starts_with("collar: too tight") {
+        outcome.stderr.starts_with("collar: too tight") and not outcome.stderr.contains("At most")
+      } else {
+        outcome == outcomes[0]
       }
     }
   })
@@ -755,6 +757,25 @@ test "a refusal doesn't suggest a wider band or other counts that can't help" wi
       == refused("too tight: no braid of this cord fits. Try a thinner cord. At most 4 plies fit")
     expect run_command("-d 32 -w 10 -c 4 --leads 3")
       == refused("too tight: no braid of this cord fits. Try a thinner cord or a wider band")
+  })
+}
+
+test "a refusal names only the changes that help, and there may be none" with scenarios {
+  with_tool(() => {
+    expect run_command("-d 32 -w 40 -c 4 --leads 40001")
+      == refused("too tight for this cord. Try other leads or bights")
+    expect run_command("-d 32 -w 40 -c 4 --leads 40000")
+      == refused("too tight for this cord. Try other leads or bights, or a thinner cord")
+    expect run_command("-d 32 -w 0.002 -c 0.001")
+      == refused("too tight: no braid of this cord fits. Try a wider band")
+    expect run_command("-d 0.001 -w 0.002 -c 0.001 --plies 5")
+      == refused("too tight: no braid of this cord fits")
+
+    // A wider band would only help with fewer bights, or if it could be more than 100 m wide.
+    for options in ["-d 32 -w 10 -c 4 --bights 20", "-d 100000 -w 10 -c 40000"] {
+      expect run_command(options)
+        == refused("too tight: no braid of this cord fits. Try a thinner cord")
+    }
   })
 }
 
