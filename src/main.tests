@@ -818,3 +818,14 @@ test "what I'm told to try is what gives a knot room" with scenarios {
     for plies in ["most", "2", "5"] { follow_advice(diameter, width, cord, counts, plies) }
   })
 }
+
+test "a refusal says when it's my cord that limits the plies" with scenarios {
+  other_counts = "too tight for this cord. Try other leads or bights, or a thinner cord"
+  no_braid = "too tight: no braid of this cord fits. Try a thinner cord or a wider band"
+  with_tool(() => {
+    expect run_command("-d 32 -w 40 -c 4 --plies 5 --have 1.9")
+      == refused("{no_braid}. At most 3 plies fit with the cord that you have")
+    expect run_command("-d 32 -w 40 -c 4 --leads 5 --bights 6 --plies 3 --have 1.9")
+      == refused("{other_counts}. At most 1 ply fits with the cord that you have")
+  })
+}
