@@ -829,3 +829,26 @@ test "a refusal says when it's my cord that limits the plies" with scenarios {
       == refused("{other_counts}. At most 1 ply fits with the cord that you have")
   })
 }
+
+// How a refusal should end, going by which numbers of plies are accepted with and without a hank.
+fn limit_on_plies(options: Str, have: Str) -> Text? {
+  most =
+    [1, 2, 3, 4, 5].count(plies => run_command("{options} {have} --plies {plies}").exit_code == 0)
+  if most == 0 { return none }
+  count = if most == 1 { "1 ply fits" } else { "{most} plies fit" }
+  allows_more = most < 5 and run_command("{options} --plies {most + 1}").exit_code == 0
+  if allows_more { "{count} with the cord that you have\n" } else { "{count}\n" }
+}
+
+test "the limit on plies is put down to my cord just when a longer one allows more" with scenarios {
+  counts = each("", "--leads 4", "--bights 6", "--leads 5 --bights 4")
+  options = "-d {each(12, 32)} -w {each(10, 40, 90)} -c 4 {counts}"
+  have = each("", "--have 0.5", "--have 1.2", "--have 1.9", "--have 3.1", "--have 100000")
+  with_tool(() => {
+    expected = limit_on_plies(options, have)
+    for plies in 1..=5 {
+      refusal = run_command("{options} {have} --plies {plies}").stderr
+      if refusal.contains("too tight") { expect refusal.cut_text(". At most ").1 == expected }
+    }
+  })
+}
