@@ -1,11 +1,7 @@
 # Notes
 
 ## Open questions
-- **Should "At most N plies fit" count the cord that I have?** A design that's too tight is to be
-  refused in the same words with `--have` as without, but rule 7 says that asking for N then works.
-  They clash if there's room for more plies than there's cord for, and there rule 7 is kept. So
-  `-d 32 -w 40 -c 4 --plies 5` says that 4 fit, but with `--have 1.9` it says 3, and with too little
-  cord for even one ply it gives no number.
+None.
 
 ## Rules that must always hold
 1. One cord ties the whole knot: its leads and bights have no common factor, and it goes round
@@ -27,6 +23,8 @@
 12. Stepping off the printed distance all the way round brings me back to within a tenth of my cord's
     thickness of the first pin.
 13. If a refusal tells me to try something, that change alone can give a knot room.
+14. A refusal puts the limit on plies down to the cord that I have just when a longer cord would
+    allow more.
 
 ## Other rules
 - A knot has at least 3 leads, since a braid needs three strands, and at least 2 bights.
@@ -45,6 +43,9 @@
   that with my counts. Other counts are one change, even if both leads and bights have to differ.
 - If other counts help, "too tight" suggests them, and a thinner cord if that helps. Otherwise it
   says that no braid of this cord fits, and suggests whichever of a thinner cord and a wider band help.
+- "At most N plies fit" counts only plies that I have enough cord for, and is left off if I haven't
+  enough for one. It adds "with the cord that you have" just when N + 1 plies would have room with my
+  sizes and counts, even if they'd take more cord than `--have` can be.
 - `--have` is from 0.001 to 100,000 m, with at most three decimal places. It's compared with the
   length to cut as the sheet prints it, so 1.899 isn't enough for "Cut about 1.9 m".
 - A refusal for being too short gives the least length to cut for the counts and plies that were

@@ -41,7 +41,8 @@ To use the cord that you have, give its length in metres:
 The fullest knot here would take 8.4 m, so it picks the fullest that you have enough for: 9 leads and
 8 bights, at 7.1 m. `--plies most` keeps within your cord too. If it's too short for any knot, the
 refusal says how much the shortest takes. If there's no room for your plies, the number that's said
-to fit counts only those that you have enough cord for.
+to fit counts only those that you have enough cord for. If a longer cord would allow more, it says
+"At most 3 plies fit with the cord that you have".
 
 It exits with 1 if the design is too tight, would take several cords or needs more than you have, 2
 for a mistake in the options, and 3 if it can't write its output. A closed pipe, as with `| head`,

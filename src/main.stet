@@ -90,7 +90,9 @@ fn too_tight_message(sizes: Measurements, wish: Wish) -> Text {
 // Only those that there's enough cord for count, since asking for that number has to work.
 fn plies_advice(sizes: Measurements, wish: Wish) -> Text {
   most = design.most_plies(sizes, wish) else return ""
-  ". At most {most.with_noun("ply fits", "plies fit")}"
+  limit = ". At most {most.with_noun("ply fits", "plies fit")}"
+  is_cord_the_limit = advice.longer_cord_allows_more(sizes, wish, most)
+  if is_cord_the_limit { "{limit} with the cord that you have" } else { limit }
 }
 
 fn write_design(sizes: Measurements, knot: Knot, svg: Path?) {

@@ -571,7 +571,8 @@ test "a refusal only says that plies fit if there's enough cord for them" with s
   options = "-d 32 -w 40 -c 4 --plies 5"
   with_tool(() => {
     expect run_command("{options} --have 100000") == refused("{no_braid}. At most 4 plies fit")
-    expect run_command("{options} --have 1.9") == refused("{no_braid}. At most 3 plies fit")
+    expect run_command("{options} --have 1.9")
+      == refused("{no_braid}. At most 3 plies fit with the cord that you have")
     expect run_command("{options} --have 0.1") == refused(no_braid)
   })
 }
