@@ -141,8 +141,13 @@ pub fn most_plies(sizes: Measurements, wish: Wish) -> Plies? {
   }
 
   for plies in reverse 1..max_plies + 1 {
-    if fullest_counts(Measurements { ..sizes, plies }, wish) is not none {
-      proof fewer_plies_fit(Measurements { ..sizes, plies }, wish)
+    plied = Measurements { ..sizes, plies }
+
+    // If there's enough cord for any knot, there's enough for the shortest.
+    (leads, bights) = fewest_counts(plied, wish) else continue
+    proof fewest_is_shortest(plied, wish, leads, bights)
+    if has_enough(plied, wish, leads, bights) {
+      proof fewer_plies_fit(plied, wish)
       return plies
     }
   }
