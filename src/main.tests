@@ -853,3 +853,11 @@ test "the limit on plies is put down to my cord just when a longer one allows mo
     }
   })
 }
+
+test "a cord that's too short for my plies may still tie fewer" with scenarios {
+  shortest = "too short: the shortest knot that fits takes 1.6 m of cord"
+  with_tool(() => {
+    expect run_command("-d 32 -w 40 -c 4 --plies 3 --have 1.2")
+      == refused("{shortest}. At most 2 plies fit with the cord that you have")
+  })
+}
