@@ -632,7 +632,7 @@ test "with any hank, the most plies and a refusal's advice agree with trying eac
     expect run_command("{options} --plies most") == outcomes[max(most, 1) - 1]
     for outcome in outcomes[most..] {
       expect outcome.exit_code == 1
-      if most == 0 or outcome.stderr.contains("too short") {
+      if most == 0 {
         expect not outcome.stderr.contains("At most")
       } else {
         expect outcome.stderr.contains("At most {most} ")
@@ -848,8 +848,8 @@ test "the limit on plies is put down to my cord just when a longer one allows mo
   with_tool(() => {
     expected = limit_on_plies(options, have)
     for plies in 1..=5 {
-      refusal = run_command("{options} {have} --plies {plies}").stderr
-      if refusal.contains("too tight") { expect refusal.cut_text(". At most ").1 == expected }
+      outcome = run_command("{options} {have} --plies {plies}")
+      if outcome.exit_code != 0 { expect outcome.stderr.cut_text(". At most ").1 == expected }
     }
   })
 }
