@@ -49,7 +49,8 @@ None.
 - `--have` is from 0.001 to 100,000 m, with at most three decimal places. It's compared with the
   length to cut as the sheet prints it, so 1.899 isn't enough for "Cut about 1.9 m".
 - A refusal for being too short gives the least length to cut for the counts and plies that were
-  asked for, even if that's more than `--have` can be. It doesn't suggest fewer plies.
+  asked for, even if that's more than `--have` can be. If fewer plies would work with my other
+  options, it ends with "At most N plies fit with the cord that you have".
 - Of two knots with equally many crossings, the one with fewer leads is chosen.
 - A size is from 0.001 to 100,000 mm, with at most three decimal places, so that the test for room
   is exact. Without `--have`, nothing else limits a knot's size: the sheet grows with its crossings,

@@ -40,8 +40,8 @@ To use the cord that you have, give its length in metres:
 
 The fullest knot here would take 8.4 m, so it picks the fullest that you have enough for: 9 leads and
 8 bights, at 7.1 m. `--plies most` keeps within your cord too. If it's too short for any knot, the
-refusal says how much the shortest takes. If there's no room for your plies, the number that's said
-to fit counts only those that you have enough cord for. If a longer cord would allow more, it says
+refusal says how much the shortest takes, and whether fewer plies would do. The number that's said to
+fit counts only those that you have enough cord for. If a longer cord would allow more, it says so:
 "At most 3 plies fit with the cord that you have".
 
 It exits with 1 if the design is too tight, would take several cords or needs more than you have, 2

@@ -65,6 +65,7 @@ fn explain(refusal: Refusal, sizes: Measurements, wish: Wish) -> Text {
     :needs_cords(cords) =>
       "the leads and bights share a factor of {cords}, so that knot takes {cords} cords, not one"
     :too_short(length) => "too short: the shortest knot that fits takes {cut.text(length)} of cord"
+      + plies_advice(sizes, wish)
     :too_tight => too_tight_message(sizes, wish) + plies_advice(sizes, wish)
   }
 }
@@ -86,7 +87,7 @@ fn too_tight_message(sizes: Measurements, wish: Wish) -> Text {
   "too tight: no braid of this cord fits{what_to_try}"
 }
 
-// Ends the message for a design that's too tight. Any plies that fit are fewer than were asked for.
+// Ends a refusal for want of room or cord. Any plies that fit are fewer than were asked for.
 // Only those that there's enough cord for count, since asking for that number has to work.
 fn plies_advice(sizes: Measurements, wish: Wish) -> Text {
   most = design.most_plies(sizes, wish) else return ""

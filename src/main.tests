@@ -537,8 +537,8 @@ test "a millimetre less than the sheet would say isn't enough" with scenarios {
   })
 }
 
-fn too_short(metres: Str) -> CommandResult {
-  refused("too short: the shortest knot that fits takes {metres} m of cord")
+fn too_short(metres: Str, ending: Str = "") -> CommandResult {
+  refused("too short: the shortest knot that fits takes {metres} m of cord{ending}")
 }
 
 test "too little cord for any knot is refused with the least length, and saves nothing"
@@ -549,7 +549,7 @@ test "too little cord for any knot is refused with the least length, and saves n
     expect run_command("-d 40 -w 60 -c 2 --leads 4 --bights 3 --plies most --have 0.8")
       == too_short("0.9")
     expect run_command("-d 40 -w 60 -c 2 --leads 4 --bights 3 --plies 5 --have 0.9")
-      == too_short("3.6")
+      == too_short("3.6", ". At most 1 ply fits with the cord that you have")
   })
 }
 
@@ -596,12 +596,16 @@ fn have_option(millimetres: Int) -> Text {
 
 test "the shortest length that I'm told is enough, and any less isn't" with scenarios {
   counts = each("", "--leads 6", "--bights 6", "--leads 5 --bights 4")
-  options =
-    "{each("-d 45 -w 100 -c 3", "-d 300 -w 70.5 -c 0.8")} {counts} --plies {each("1", "3", "most")}"
+  plies = each("1", "3", "most")
+  options = "{each("-d 45 -w 100 -c 3", "-d 300 -w 70.5 -c 0.8")} {counts} --plies {plies}"
   with_tool(() => {
     refusal = run_command("{options} --have 0.001")
     shortest = length_after(refusal.stderr, "takes ")
-    expect run_command("{options} {have_option(shortest - 1)}") == refusal
+
+    // Just too little for three plies is plenty for two.
+    ending = if plies == "3" { ". At most 2 plies fit with the cord that you have" } else { "" }
+    expect run_command("{options} {have_option(shortest - 1)}")
+      == CommandResult { ..refusal, stderr: "{refusal.stderr.trim_end()}{ending}\n" }
     printed = run_command("{options} {have_option(shortest)}").stdout
     expect length_after(printed, "Cut about ") == shortest
   })
@@ -855,9 +859,8 @@ test "the limit on plies is put down to my cord just when a longer one allows mo
 }
 
 test "a cord that's too short for my plies may still tie fewer" with scenarios {
-  shortest = "too short: the shortest knot that fits takes 1.6 m of cord"
   with_tool(() => {
     expect run_command("-d 32 -w 40 -c 4 --plies 3 --have 1.2")
-      == refused("{shortest}. At most 2 plies fit with the cord that you have")
+      == too_short("1.6", ". At most 2 plies fit with the cord that you have")
   })
 }

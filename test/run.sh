@@ -69,3 +69,5 @@ expect_text out '409 leads, 642976 bights, 5 plies'
 expect_text out 'Cut about 100000.0 m'
 expect_exit 1 "$PROGRAM" -d 100000 -w 100000 -c 0.001 --leads 99999989 --have 100000
 expect_text err 'takes 34557516079.4 m of cord'
+expect_exit 1 "$PROGRAM" -d 100000 -w 100000 -c 0.001 --plies 5 --have 4000
+expect_text err 'takes 5631.2 m of cord. At most 3 plies fit with the cord that you have'
