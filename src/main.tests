@@ -864,3 +864,12 @@ test "a cord that's too short for my plies may still tie fewer" with scenarios {
       == too_short("1.6", ". At most 2 plies fit with the cord that you have")
   })
 }
+
+test "the picture of a steep knot says to set the pins by the sheet" with scenarios {
+  with_tool(() => {
+    printed = run_command("-d 25 -w 200 -c 3 --leads 3 --svg knot.svg").stdout
+    expect printed.contains("194.0 mm apart")
+    svg = read_file("knot.svg") else panic("the picture wasn't saved")
+    expect svg.contains(">Not a template: set the pins by the sheet's distances.</text>")
+  })
+}
