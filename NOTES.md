@@ -78,3 +78,5 @@ None.
 - The picture is saved only with `--svg`, and replaces any file of that name. It's in proportion,
   but isn't a full-size template. If the design is refused, nothing is saved, and if the picture
   can't be saved, no instructions are printed. It isn't refused for being sent to the sheet's own file.
+- Every picture's caption ends with the line "Not a template: set the pins by the sheet's distances."
+  It's whole on the page, and overlaps nothing.

@@ -107,6 +107,8 @@ These rules rely on things that are only tested:
 - The picture of several plies. Another script works out which strand shows on top all over the band,
   and checks that this agrees with the sheet and that a strand's plies go over and under together.
   It also checks that they lie side by side, in order, within the band's width.
+- That every picture's caption ends by saying to set the pins by the sheet, and that its lines are on
+  the page and overlap nothing. That allows for a wide font, but doesn't render it.
 - That a refusal for too many plies prints the number that was worked out.
 - That what's saved is the picture, under the name that you gave.
 - Reading the options, the wording of the refusals, and the exit codes.

@@ -16,7 +16,7 @@ const thickness = 26.0
 const pin_radius = 4.0
 const side_margin = 40.0
 const top_margin = 125.0
-const bottom_margin = 105.0
+const bottom_margin = 123.0
 const caption_width = 480.0
 
 // A twist is drawn at about this interval, unless a step is so long that they couldn't be seen.
@@ -69,6 +69,7 @@ pub fn draw(sizes: Measurements, knot: Knot) -> Text {
     <text y="-66">{sheet.subtitle(sizes)}</text>
     <text y="{number(layout.height + 72.0)}">Start at T1 and work to the right. Each pass is numbered near its start.</text>
     <text y="{number(layout.height + 90.0)}">The right edge joins the left.{about_plies}</text>
+    <text y="{number(layout.height + 108.0)}">Not a template: set the pins by the sheet's distances.</text>
     </g>
     </svg>
 

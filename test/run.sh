@@ -38,9 +38,10 @@ expect_text out '--plies'
 expect_text out '1 to 5, or most'
 expect_text out '--have METRES'
 
-# The picture of one ply is byte for byte what it was before there were plies.
+# The picture of one ply is byte for byte what it was before there were plies, apart from the
+# caption's last line and the page's height, which makes room for it.
 expect_exit 0 "$PROGRAM" -d 32 -w 40 -c 4 --plies 1 --svg knot.svg
-cksum < knot.svg > sum
+sed '/>Not a template/d; s/482"/464"/' knot.svg | cksum > sum
 expect_text sum '3489960930 14187'
 
 # The largest handle in the finest cord. Its sheet is too long to wait for, so this reads the top.
