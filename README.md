@@ -23,7 +23,8 @@ After the length of cord to cut and the layout of the pins, that prints:
     Pass 7  T2 to B3  over 1, under 1
     Pass 8  B3 to T1  over 1, under 1
 
-T and B are the top and bottom pins. "Over 1" means over the next strand that you meet.
+T and B are the top and bottom pins. "Over 1" means over the next strand that you meet. Set the pins
+by the sheet's distances, since the picture isn't a template.
 
 To double or triple the knot, give `--plies`, from 1 to 5, or `--plies most` for as many as fit:
 
@@ -43,6 +44,9 @@ The fullest knot here would take 8.4 m, so it picks the fullest that you have en
 refusal says how much the shortest takes, and whether fewer plies would do. The number that's said to
 fit counts only those that you have enough cord for. If a longer cord would allow more, it says so:
 "At most 3 plies fit with the cord that you have".
+
+If a design is too tight, the refusal suggests other counts, a thinner cord or a wider band, but only
+where that change alone can give a knot room.
 
 It exits with 1 if the design is too tight, would take several cords or needs more than you have, 2
 for a mistake in the options, and 3 if it can't write its output. A closed pipe, as with `| head`,
@@ -65,7 +69,11 @@ ends it with 141.
   for your counts and plies. That much cord gets you a knot, and any less doesn't.
 - † The most plies that fit are worked out exactly: that number and every smaller one are accepted,
   and every larger one is refused. `--plies most` uses that number, or one ply if there's none.
-- In a knot that has room, the leads fit side by side across the band, at one cord each. Round the
+- If a design is too tight, other counts, a thinner cord or a wider band is judged to help just when
+  some such change, made alone and within the options' limits, gives a knot room.
+- A longer cord is judged to allow more than some number of plies just when more would be accepted,
+  with your sizes and counts, if there were no limit on your cord.
+ fit side by side across the band, at one cord each. Round the
   handle, each bight has space for two cords, and for more than all of a strand's plies.
 - The way round the handle is measured along the middle of the cord, and rounded down by less than
   0.002 mm. The width that a strand crosses is the band's, less one cord for each ply.
@@ -83,7 +91,7 @@ These rules rely on things that are only tested:
 - With `--have`, the rules marked † assume that a knot with fewer leads, bights or plies never takes
   more cord. Without `--have`, they don't need that.
 - The proofs don't cover reading the options, or writing the sheet, the picture and the refusals. So
-  they're about the numbers and moves that are worked out, and not how those are printed.
+  they're about the numbers, moves and advice that are worked out, and not how those are printed.
 
 ## What's only tested
 - That the spacing formula measures the gap between strands. It's compared with trigonometry at the
@@ -109,7 +117,8 @@ These rules rely on things that are only tested:
   It also checks that they lie side by side, in order, within the band's width.
 - That every picture's caption ends by saying to set the pins by the sheet, and that its lines are on
   the page and overlap nothing. That allows for a wide font, but doesn't render it.
-- That a refusal for too many plies prints the number that was worked out.
+- That a refusal prints the advice and the number of plies that were worked out. Tests make each
+  change from the command line, and ask for each number of plies with your cord and without.
 - That what's saved is the picture, under the name that you gave.
 - Reading the options, the wording of the refusals, and the exit codes.
 

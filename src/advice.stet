@@ -1,18 +1,85 @@
 // Which changes would get the sailor past a refusal. Each is judged alone, with his other options
 // as they are, and on room alone, whatever length of cord he has.
-import ./design { Wish, has_room_for_a_knot }
-import ./fit { Measurements, Plies, max_length, max_plies, min_length }
+import ./design { Wish, fits, has_room_for_a_knot, some_knot_fits, some_knot_has_room }
+import ./fit { Length, Measurements, Plies, max_length, max_plies, min_length }
 
-pub fn other_counts_help(sizes: Measurements) -> Bool { has_room_for_a_knot(sizes, Wish {}) }
+pub fn other_counts_help(sizes: Measurements) -> Bool {
+  claim result == any other: Wish { some_knot_has_room(sizes, other) }
+
+  has_room_for_a_knot(sizes, Wish {})
+}
 
 pub fn thinner_cord_helps(sizes: Measurements, wish: Wish) -> Bool {
+  claim if not some_knot_has_room(sizes, wish) {
+    result == any cord: Length {
+      cord < sizes.cord and some_knot_has_room(Measurements { ..sizes, cord }, wish)
+    }
+  }
+
+  proof thinnest_cord_is_best(sizes, wish)
   has_room_for_a_knot(Measurements { ..sizes, cord: min_length }, wish)
 }
 
 pub fn wider_band_helps(sizes: Measurements, wish: Wish) -> Bool {
+  claim if not some_knot_has_room(sizes, wish) {
+    result == any width: Length {
+      width > sizes.width and some_knot_has_room(Measurements { ..sizes, width }, wish)
+    }
+  }
+
+  proof widest_band_is_best(sizes, wish)
   has_room_for_a_knot(Measurements { ..sizes, width: max_length }, wish)
 }
 
 pub fn longer_cord_allows_more(sizes: Measurements, wish: Wish, plies: Plies) -> Bool {
-  plies < max_plies and has_room_for_a_knot(Measurements { ..sizes, plies: plies + 1 }, wish)
+  claim result == any more: Plies {
+    more > plies
+      and some_knot_fits(Measurements { ..sizes, plies: more }, Wish { ..wish, have: none })
+  }
+
+  if plies == max_plies { return false }
+  proof fewer_plies_have_room(sizes, wish, plies + 1)
+  has_room_for_a_knot(Measurements { ..sizes, plies: plies + 1 }, wish)
+}
+
+proof fn thinnest_cord_is_best(sizes: Measurements, wish: Wish) {
+  claim every cord: Length {
+    every leads: Int {
+      every bights: Int {
+        if fits(Measurements { ..sizes, cord }, wish, leads, bights) {
+          fits(Measurements { ..sizes, cord: min_length }, wish, leads, bights)
+        }
+      }
+    }
+  } by {
+    fit.thinnest_cord_is_clear(Measurements { ..sizes, cord }, leads, bights)
+  }
+}
+
+proof fn widest_band_is_best(sizes: Measurements, wish: Wish) {
+  claim every width: Length {
+    every leads: Int {
+      every bights: Int {
+        if fits(Measurements { ..sizes, width }, wish, leads, bights) {
+          fits(Measurements { ..sizes, width: max_length }, wish, leads, bights)
+        }
+      }
+    }
+  } by {
+    fit.wider_band_is_clear(Measurements { ..sizes, width }, max_length, leads, bights)
+  }
+}
+
+proof fn fewer_plies_have_room(sizes: Measurements, wish: Wish, plies: Plies) {
+  claim every more: Plies {
+    every leads: Int {
+      every bights: Int {
+        if more > plies and fits(Measurements { ..sizes, plies: more }, wish, leads, bights) {
+          fits(Measurements { ..sizes, plies }, wish, leads, bights)
+        }
+      }
+    }
+  } by {
+    fit.fewer_plies_are_clear(Measurements { ..sizes, plies: more }, plies, leads, bights)
+  }
 }

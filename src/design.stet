@@ -156,6 +156,10 @@ pub fn most_plies(sizes: Measurements, wish: Wish) -> Plies? {
 }
 
 pub fn has_room_for_a_knot(sizes: Measurements, wish: Wish) -> Bool {
+  claim never panics
+  claim terminates
+  claim result == some_knot_has_room(sizes, wish)
+
   fewest_counts(sizes, wish) is not none
 }
 

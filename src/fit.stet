@@ -127,7 +127,7 @@ pub proof fn fewer_plies_are_clear(sizes: Measurements, plies: Plies, leads: Int
   across = sizes.cord.units * (leads - 1) * sizes.girth()
   clear_strands_are_few(sizes, leads, bights)
   wider_span_is_clear(
-    gap,
+    gap * gap,
     sizes.cord.units * bights * 2,
     across,
     sizes.girth() * 2,
@@ -135,6 +135,44 @@ pub proof fn fewer_plies_are_clear(sizes: Measurements, plies: Plies, leads: Int
     fewer.span(),
   )
   smaller_gap_needs_less(plies + 1, gap, along, across)
+}
+
+// Nor does widening the band.
+pub proof fn wider_band_is_clear(sizes: Measurements, width: Length, leads: Int, bights: Int) {
+  require width >= sizes.width, strands_are_clear(sizes, leads, bights)
+
+  claim strands_are_clear(Measurements { ..sizes, width }, leads, bights) by { cases sizes.plies }
+
+  wider_span_is_clear(
+    gap_squared(sizes.plies),
+    sizes.cord.units * bights * 2,
+    sizes.cord.units * (leads - 1) * sizes.girth(),
+    sizes.girth() * 2,
+    sizes.span(),
+    Measurements { ..sizes, width }.span(),
+  )
+}
+
+// Nor does changing to the thinnest cord, even though its way round the handle is shorter.
+pub proof fn thinnest_cord_is_clear(sizes: Measurements, leads: Leads, bights: Bights) {
+  require strands_are_clear(sizes, leads, bights)
+
+  claim strands_are_clear(Measurements { ..sizes, cord: min_length }, leads, bights) by {
+    cases sizes.plies
+  }
+
+  thinnest = Measurements { ..sizes, cord: min_length }
+  prove sizes.girth() <= sizes.cord.units * thinnest.girth()
+  more_thicknesses_are_clear(
+    gap_squared(sizes.plies),
+    sizes.cord.units,
+    bights,
+    leads - 1,
+    sizes.girth(),
+    2 * sizes.span(),
+    thinnest.girth(),
+    2 * thinnest.span(),
+  )
 }
 
 // The limit on the counts is beyond any weave that has room, so it never rules one out.

@@ -37,17 +37,65 @@ proof fn clear_strands_are_few(sizes: Measurements, leads: Int, bights: Int) {
 }
 
 // The span is on both sides of the test, but a wider one adds more to the room.
-proof fn wider_span_is_clear(gap: Int, along: Int, across: Int, girth: Int, span: Int, wider: Int) {
-  require 0 < span <= wider
-  require gap * gap * ((along * span) * (along * span) + across * across)
+proof fn wider_span_is_clear(
+  factor: Int,
+  along: Int,
+  across: Int,
+  girth: Int,
+  span: Int,
+  wider: Int,
+) {
+  require factor >= 0, 0 < span <= wider
+  require factor * ((along * span) * (along * span) + across * across)
     <= (girth * span) * (girth * span)
 
-  claim gap * gap * ((along * wider) * (along * wider) + across * across)
+  claim factor * ((along * wider) * (along * wider) + across * across)
     <= (girth * wider) * (girth * wider)
 
   // With the span's terms gathered on one side, it's plain that a wider one only helps.
-  prove (gap * across) * (gap * across)
-    <= (girth * girth - gap * gap * along * along) * (span * span)
+  prove factor * (across * across) <= (girth * girth - factor * along * along) * (span * span)
+}
+
+spec fn gap_squared(plies: Plies) -> Int {
+  if plies == 1 { 3 } else { (plies + 1) * (plies + 1) }
+}
+
+// The test only depends on how many thicknesses long and high the weave is, and more of either
+// helps. The new sizes are for a cord that's one unit thick.
+proof fn more_thicknesses_are_clear(
+  factor: Int,
+  cord: Int,
+  bights: Int,
+  rows: Int,
+  girth: Int,
+  height: Int,
+  new_girth: Int,
+  new_height: Int,
+) {
+  require factor >= 0, cord > 0, 0 < girth <= cord * new_girth, 0 < height <= cord * new_height
+  require factor * (squared(cord * bights * height) + squared(cord * rows * girth))
+    <= squared(girth * height)
+
+  claim factor * (squared(bights * new_height) + squared(rows * new_girth))
+    <= squared(new_girth * new_height)
+
+  // The girth has the same place in the test as the span, so one lemma stretches both.
+  higher = cord * new_height
+  wider_span_is_clear(factor, cord * bights, cord * rows * girth, girth, height, higher)
+  wider_span_is_clear(factor, cord * rows, cord * bights * higher, higher, girth, cord * new_girth)
+  scale_cancels(
+    squared(cord * cord),
+    factor * (squared(bights * new_height) + squared(rows * new_girth)),
+    squared(new_girth * new_height),
+  )
+}
+
+spec fn squared(term: Int) -> Int { term * term }
+
+proof fn scale_cancels(scale: Int, small: Int, large: Int) {
+  require scale > 0, scale * small <= scale * large
+
+  claim small <= large
 }
 
 proof fn smaller_gap_needs_less(smaller: Int, gap: Int, along: Int, across: Int) {
