@@ -157,11 +157,11 @@ pub proof fn wider_band_is_clear(sizes: Measurements, width: Length, leads: Int,
 pub proof fn thinnest_cord_is_clear(sizes: Measurements, leads: Leads, bights: Bights) {
   require strands_are_clear(sizes, leads, bights)
 
-  claim strands_are_clear(Measurements { ..sizes, cord: min_length }, leads, bights) by {
-    cases sizes.plies
-  }
+  claim strands_are_clear(Measurements { ..sizes, cord: min_length }, leads, bights)
 
   thinnest = Measurements { ..sizes, cord: min_length }
+
+  // Counted in thicknesses, the way round is no shorter, even once it's rounded down.
   prove sizes.girth() <= sizes.cord.units * thinnest.girth()
   more_thicknesses_are_clear(
     gap_squared(sizes.plies),
