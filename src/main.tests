@@ -7,37 +7,18 @@ fn refused(message: Str) -> CommandResult {
   CommandResult { exit_code: 1, stderr: "collar: {message}\n" }
 }
 
-const three_by_four = """
-  Turk's head: 3 leads, 4 bights
-  Handle 20 mm, band 24 mm, cord 6 mm
-  8 passes, 8 crossings
-  Cut about 0.8 m of cord, which allows for slack and two tails.
+// Each file is a sheet that's known to be right, named for its leads and bights. Don't write them
+// again from the program's output, which is what they check.
+const sheets = embed "sheets/"
 
-  Set two rings of 4 pins, 12.0 mm apart, with a pin every 15.7 mm.
-  Hold the handle upright, and number the pins from left to right:
-  T1 to T4 at the top, and B1 to B4 at the bottom. B1 is midway between T1 and T2.
-
-  Make one end fast at T1. Each pass slants right by 1.5 pin spaces,
-  and then goes round the outside of its pin. Count only cord that is already
-  laid: "under 2" means under the next two strands that you meet.
-
-  Pass 1  T1 to B2  free run
-  Pass 2  B2 to T4  free run
-  Pass 3  T4 to B1  free run
-  Pass 4  B1 to T3  over 1
-  Pass 5  T3 to B4  over 1
-  Pass 6  B4 to T2  over 1, under 1
-  Pass 7  T2 to B3  over 1, under 1
-  Pass 8  B3 to T1  over 1, under 1
-
-  The ends meet at T1. Pull the pins, work out the slack, and hide the ends.
-
-  """
+fn whole_sheet(name: Str) -> CommandResult {
+  (_, bytes) = sheets.first_where(file => file.0 == "{name}.txt") else panic("no such sheet")
+  CommandResult { stdout: bytes.utf8() else panic("the sheet isn't text") }
+}
 
 test "prints the whole sheet" with scenarios {
   with_tool(() => {
-    expect run_command("-d 20 -w 24 -c 6 --leads 3 --bights 4")
-      == CommandResult { stdout: three_by_four }
+    expect run_command("-d 20 -w 24 -c 6 --leads 3 --bights 4") == whole_sheet("3x4")
   })
 }
 
@@ -113,8 +94,7 @@ test "a bad number is a mistake in the options" with scenarios {
 
 test "saves the picture, and prints the same sheet" with scenarios {
   with_tool(() => {
-    expect run_command("-d 20 -w 24 -c 6 --leads 3 --bights 4 --svg knot.svg")
-      == CommandResult { stdout: three_by_four }
+    expect run_command("-d 20 -w 24 -c 6 --leads 3 --bights 4 --svg knot.svg") == whole_sheet("3x4")
     svg = read_file("knot.svg") else panic("the picture wasn't saved")
     expect svg.starts_with("<svg") and svg.contains("3 leads, 4 bights")
   })
@@ -147,81 +127,18 @@ test "reports a picture that can't be saved" with scenarios {
 }
 
 test "prints the sheet for a doubled knot" with scenarios {
-  printed = """
-    Turk's head: 5 leads, 6 bights, 2 plies
-    Handle 32 mm, band 40 mm, cord 4 mm
-    12 passes, 24 crossings
-    Cut about 2.0 m of cord, which allows for slack and two tails.
-
-    Set two rings of 6 pins, 28.0 mm apart, with a pin every 16.8 mm.
-    Hold the handle upright, and number the pins from left to right:
-    T1 to T6 at the top, and B1 to B6 at the bottom. B1 is midway between T1 and T2.
-
-    Make one end fast at T1. Each pass slants right by 2.5 pin spaces,
-    and then goes round the outside of its pin. Count only cord that is already
-    laid: "under 2" means under the next two strands that you meet.
-
-    Pass  1  T1 to B3  free run
-    Pass  2  B3 to T6  free run
-    Pass  3  T6 to B2  free run
-    Pass  4  B2 to T5  over 1
-    Pass  5  T5 to B1  over 1
-    Pass  6  B1 to T4  over 1, under 1
-    Pass  7  T4 to B6  over 1, under 1
-    Pass  8  B6 to T3  over 1, under 1, over 1
-    Pass  9  T3 to B5  over 1, under 1, over 1
-    Pass 10  B5 to T2  over 1, under 1, over 1, under 1
-    Pass 11  T2 to B4  over 1, under 1, over 1, under 1
-    Pass 12  B4 to T1  over 1, under 1, over 1, under 1
-
-    The ends meet at T1. That is ply 1. Pull the pins, and go on with the same end.
-
-    Ply 2  follow ply 1 round to T1, just below it, over and under the same strands
-
-    Work out the slack, and hide the ends.
-
-    """
   with_tool(() => {
-    expect run_command("-d 32 -w 40 -c 4 --plies 2") == CommandResult { stdout: printed }
+    outcome = run_command("-d 32 -w 40 -c 4 --plies 2")
+    expect outcome.stdout.contains("5 leads, 6 bights, 2 plies")
+    expect outcome == whole_sheet("5x6-2-plies")
   })
 }
 
 test "prints the sheet for a tripled knot" with scenarios {
-  printed = """
-    Turk's head: 3 leads, 5 bights, 3 plies
-    Handle 32 mm, band 40 mm, cord 4 mm
-    10 passes, 10 crossings
-    Cut about 1.9 m of cord, which allows for slack and two tails.
-
-    Set two rings of 5 pins, 24.0 mm apart, with a pin every 20.1 mm.
-    Hold the handle upright, and number the pins from left to right:
-    T1 to T5 at the top, and B1 to B5 at the bottom. B1 is midway between T1 and T2.
-
-    Make one end fast at T1. Each pass slants right by 1.5 pin spaces,
-    and then goes round the outside of its pin. Count only cord that is already
-    laid: "under 2" means under the next two strands that you meet.
-
-    Pass  1  T1 to B2  free run
-    Pass  2  B2 to T4  free run
-    Pass  3  T4 to B5  free run
-    Pass  4  B5 to T2  under 1
-    Pass  5  T2 to B3  under 1
-    Pass  6  B3 to T5  under 1
-    Pass  7  T5 to B1  under 1
-    Pass  8  B1 to T3  over 1, under 1
-    Pass  9  T3 to B4  over 1, under 1
-    Pass 10  B4 to T1  over 1, under 1
-
-    The ends meet at T1. That is ply 1. Pull the pins, and go on with the same end.
-
-    Ply 2  follow ply 1 round to T1, just below it, over and under the same strands
-    Ply 3  follow ply 2 round to T1, just below it, over and under the same strands
-
-    Work out the slack, and hide the ends.
-
-    """
   with_tool(() => {
-    expect run_command("-d 32 -w 40 -c 4 --plies 3") == CommandResult { stdout: printed }
+    outcome = run_command("-d 32 -w 40 -c 4 --plies 3")
+    expect outcome.stdout.contains("3 leads, 5 bights, 3 plies")
+    expect outcome == whole_sheet("3x5-3-plies")
   })
 }
 
@@ -260,85 +177,24 @@ test "counts that share a factor are refused for that, however many plies" with 
 }
 
 test "the most plies may only just fit" with scenarios {
-  printed = """
-    Turk's head: 5 leads, 4 bights, 3 plies
-    Handle 32 mm, band 50.9 mm, cord 4 mm
-    8 passes, 16 crossings
-    Cut about 2.7 m of cord, which allows for slack and two tails.
-
-    Set two rings of 4 pins, 34.9 mm apart, with a pin every 25.1 mm.
-    Hold the handle upright, and number the pins from left to right:
-    T1 to T4 at the top, and B1 to B4 at the bottom. B1 is midway between T1 and T2.
-
-    Make one end fast at T1. Each pass slants right by 2.5 pin spaces,
-    and then goes round the outside of its pin. Count only cord that is already
-    laid: "under 2" means under the next two strands that you meet.
-
-    Pass 1  T1 to B3  free run
-    Pass 2  B3 to T2  under 1
-    Pass 3  T2 to B4  under 1
-    Pass 4  B4 to T3  over 1, under 1
-    Pass 5  T3 to B1  over 1, under 1
-    Pass 6  B1 to T4  under 1, over 1, under 1
-    Pass 7  T4 to B2  under 1, over 1, under 1
-    Pass 8  B2 to T1  over 1, under 1, over 1, under 1
-
-    The ends meet at T1. That is ply 1. Pull the pins, and go on with the same end.
-
-    Ply 2  follow ply 1 round to T1, just below it, over and under the same strands
-    Ply 3  follow ply 2 round to T1, just below it, over and under the same strands
-
-    Work out the slack, and hide the ends.
-
-    """
   with_tool(() => {
-    expect run_command("-d 32 -w 50.9 -c 4 --leads 5 --bights 4 --plies most")
-      == CommandResult { stdout: printed }
+    outcome = run_command("-d 32 -w 50.9 -c 4 --leads 5 --bights 4 --plies most")
+    expect outcome.stdout.contains("3 plies")
+    expect outcome == whole_sheet("5x4-3-plies")
   })
 }
 
 test "the most plies are never more than five" with scenarios {
-  printed = """
-    Turk's head: 4 leads, 3 bights, 5 plies
-    Handle 40 mm, band 60 mm, cord 2 mm
-    6 passes, 9 crossings
-    Cut about 3.6 m of cord, which allows for slack and two tails.
-
-    Set two rings of 3 pins, 48.0 mm apart, with a pin every 41.9 mm.
-    Hold the handle upright, and number the pins from left to right:
-    T1 to T3 at the top, and B1 to B3 at the bottom. B1 is straight below T1.
-
-    Make one end fast at T1. Each pass slants right by 2 pin spaces,
-    and then goes round the outside of its pin. Count only cord that is already
-    laid: "under 2" means under the next two strands that you meet.
-
-    Pass 1  T1 to B3  free run
-    Pass 2  B3 to T2  under 1
-    Pass 3  T2 to B1  over 1
-    Pass 4  B1 to T3  over 1, under 1
-    Pass 5  T3 to B2  under 1, over 1
-    Pass 6  B2 to T1  under 1, over 1, under 1
-
-    The ends meet at T1. That is ply 1. Pull the pins, and go on with the same end.
-
-    Ply 2  follow ply 1 round to T1, just below it, over and under the same strands
-    Ply 3  follow ply 2 round to T1, just below it, over and under the same strands
-    Ply 4  follow ply 3 round to T1, just below it, over and under the same strands
-    Ply 5  follow ply 4 round to T1, just below it, over and under the same strands
-
-    Work out the slack, and hide the ends.
-
-    """
   with_tool(() => {
-    expect run_command("-d 40 -w 60 -c 2 --leads 4 --bights 3 --plies most")
-      == CommandResult { stdout: printed }
+    outcome = run_command("-d 40 -w 60 -c 2 --leads 4 --bights 3 --plies most")
+    expect outcome.stdout.contains("5 plies")
+    expect outcome == whole_sheet("4x3-5-plies")
   })
 }
 
 test "the most plies may be one" with scenarios {
   with_tool(() => {
-    expect run_command("-d 20 -w 24 -c 6 --leads 3 --bights 4 --plies most")
-      == CommandResult { stdout: three_by_four }
+    expect run_command("-d 20 -w 24 -c 6 --leads 3 --bights 4 --plies most") == whole_sheet("3x4")
   })
 }
 
@@ -376,164 +232,35 @@ test "the picture of several plies has the sheet's title, and says which is ply 
 
 test "a hank that's too short for the fullest knot gets the fullest that it's enough for"
     with scenarios {
-  printed = """
-    Turk's head: 9 leads, 8 bights, 3 plies
-    Handle 45 mm, band 100 mm, cord 3 mm
-    16 passes, 64 crossings
-    Cut about 7.1 m of cord, which allows for slack and two tails.
-
-    Set two rings of 8 pins, 88.0 mm apart, with a pin every 17.7 mm.
-    Hold the handle upright, and number the pins from left to right:
-    T1 to T8 at the top, and B1 to B8 at the bottom. B1 is midway between T1 and T2.
-
-    Make one end fast at T1. Each pass slants right by 4.5 pin spaces,
-    and then goes round the outside of its pin. Count only cord that is already
-    laid: "under 2" means under the next two strands that you meet.
-
-    Pass  1  T1 to B5  free run
-    Pass  2  B5 to T2  under 1
-    Pass  3  T2 to B6  under 1
-    Pass  4  B6 to T3  over 1, under 1
-    Pass  5  T3 to B7  over 1, under 1
-    Pass  6  B7 to T4  under 1, over 1, under 1
-    Pass  7  T4 to B8  under 1, over 1, under 1
-    Pass  8  B8 to T5  over 1, under 1, over 1, under 1
-    Pass  9  T5 to B1  over 1, under 1, over 1, under 1
-    Pass 10  B1 to T6  under 1, over 1, under 1, over 1, under 1
-    Pass 11  T6 to B2  under 1, over 1, under 1, over 1, under 1
-    Pass 12  B2 to T7  over 1, under 1, over 1, under 1, over 1, under 1
-    Pass 13  T7 to B3  over 1, under 1, over 1, under 1, over 1, under 1
-    Pass 14  B3 to T8  under 1, over 1, under 1, over 1, under 1, over 1, under 1
-    Pass 15  T8 to B4  under 1, over 1, under 1, over 1, under 1, over 1, under 1
-    Pass 16  B4 to T1  over 1, under 1, over 1, under 1, over 1, under 1, over 1, under 1
-
-    The ends meet at T1. That is ply 1. Pull the pins, and go on with the same end.
-
-    Ply 2  follow ply 1 round to T1, just below it, over and under the same strands
-    Ply 3  follow ply 2 round to T1, just below it, over and under the same strands
-
-    Work out the slack, and hide the ends.
-
-    """
   with_tool(() => {
-    expect run_command("-d 45 -w 100 -c 3 --plies 3 --have 7.5")
-      == CommandResult { stdout: printed }
+    outcome = run_command("-d 45 -w 100 -c 3 --plies 3 --have 7.5")
+    expect outcome.stdout.contains("9 leads, 8 bights")
+      and outcome.stdout.contains("Cut about 7.1 m")
+    expect outcome == whole_sheet("9x8-3-plies")
   })
 }
 
 test "the length to cut may be all that there is" with scenarios {
-  printed = """
-    Turk's head: 5 leads, 7 bights
-    Handle 32 mm, band 40 mm, cord 4 mm
-    14 passes, 28 crossings
-    Cut about 1.2 m of cord, which allows for slack and two tails.
-
-    Set two rings of 7 pins, 32.0 mm apart, with a pin every 14.4 mm.
-    Hold the handle upright, and number the pins from left to right:
-    T1 to T7 at the top, and B1 to B7 at the bottom. B1 is midway between T1 and T2.
-
-    Make one end fast at T1. Each pass slants right by 2.5 pin spaces,
-    and then goes round the outside of its pin. Count only cord that is already
-    laid: "under 2" means under the next two strands that you meet.
-
-    Pass  1  T1 to B3  free run
-    Pass  2  B3 to T6  free run
-    Pass  3  T6 to B1  free run
-    Pass  4  B1 to T4  under 1
-    Pass  5  T4 to B6  under 1
-    Pass  6  B6 to T2  under 2
-    Pass  7  T2 to B4  under 2
-    Pass  8  B4 to T7  under 2
-    Pass  9  T7 to B2  under 2
-    Pass 10  B2 to T5  over 1, under 2
-    Pass 11  T5 to B7  over 1, under 2
-    Pass 12  B7 to T3  over 1, under 1, over 1, under 1
-    Pass 13  T3 to B5  over 1, under 1, over 1, under 1
-    Pass 14  B5 to T1  over 1, under 1, over 1, under 1
-
-    The ends meet at T1. Pull the pins, work out the slack, and hide the ends.
-
-    """
   with_tool(() => {
-    expect run_command("-d 32 -w 40 -c 4 --have 1.2") == CommandResult { stdout: printed }
+    outcome = run_command("-d 32 -w 40 -c 4 --have 1.2")
+    expect outcome.stdout.contains("Cut about 1.2 m")
+    expect outcome == whole_sheet("5x7")
   })
 }
 
 test "the most plies are those that there's enough cord for" with scenarios {
-  printed = """
-    Turk's head: 3 leads, 5 bights, 3 plies
-    Handle 32 mm, band 40 mm, cord 4 mm
-    10 passes, 10 crossings
-    Cut about 1.9 m of cord, which allows for slack and two tails.
-
-    Set two rings of 5 pins, 24.0 mm apart, with a pin every 20.1 mm.
-    Hold the handle upright, and number the pins from left to right:
-    T1 to T5 at the top, and B1 to B5 at the bottom. B1 is midway between T1 and T2.
-
-    Make one end fast at T1. Each pass slants right by 1.5 pin spaces,
-    and then goes round the outside of its pin. Count only cord that is already
-    laid: "under 2" means under the next two strands that you meet.
-
-    Pass  1  T1 to B2  free run
-    Pass  2  B2 to T4  free run
-    Pass  3  T4 to B5  free run
-    Pass  4  B5 to T2  under 1
-    Pass  5  T2 to B3  under 1
-    Pass  6  B3 to T5  under 1
-    Pass  7  T5 to B1  under 1
-    Pass  8  B1 to T3  over 1, under 1
-    Pass  9  T3 to B4  over 1, under 1
-    Pass 10  B4 to T1  over 1, under 1
-
-    The ends meet at T1. That is ply 1. Pull the pins, and go on with the same end.
-
-    Ply 2  follow ply 1 round to T1, just below it, over and under the same strands
-    Ply 3  follow ply 2 round to T1, just below it, over and under the same strands
-
-    Work out the slack, and hide the ends.
-
-    """
   with_tool(() => {
-    expect run_command("-d 32 -w 40 -c 4 --plies most --have 1.9")
-      == CommandResult { stdout: printed }
+    outcome = run_command("-d 32 -w 40 -c 4 --plies most --have 1.9")
+    expect outcome.stdout.contains("3 plies") and outcome.stdout.contains("Cut about 1.9 m")
+    expect outcome == whole_sheet("3x5-3-plies")
   })
 }
 
 test "a millimetre less than the sheet would say isn't enough" with scenarios {
-  printed = """
-    Turk's head: 3 leads, 4 bights, 3 plies
-    Handle 32 mm, band 40 mm, cord 4 mm
-    8 passes, 8 crossings
-    Cut about 1.8 m of cord, which allows for slack and two tails.
-
-    Set two rings of 4 pins, 24.0 mm apart, with a pin every 25.1 mm.
-    Hold the handle upright, and number the pins from left to right:
-    T1 to T4 at the top, and B1 to B4 at the bottom. B1 is midway between T1 and T2.
-
-    Make one end fast at T1. Each pass slants right by 1.5 pin spaces,
-    and then goes round the outside of its pin. Count only cord that is already
-    laid: "under 2" means under the next two strands that you meet.
-
-    Pass 1  T1 to B2  free run
-    Pass 2  B2 to T4  free run
-    Pass 3  T4 to B1  free run
-    Pass 4  B1 to T3  over 1
-    Pass 5  T3 to B4  over 1
-    Pass 6  B4 to T2  over 1, under 1
-    Pass 7  T2 to B3  over 1, under 1
-    Pass 8  B3 to T1  over 1, under 1
-
-    The ends meet at T1. That is ply 1. Pull the pins, and go on with the same end.
-
-    Ply 2  follow ply 1 round to T1, just below it, over and under the same strands
-    Ply 3  follow ply 2 round to T1, just below it, over and under the same strands
-
-    Work out the slack, and hide the ends.
-
-    """
   with_tool(() => {
-    expect run_command("-d 32 -w 40 -c 4 --plies most --have 1.899")
-      == CommandResult { stdout: printed }
+    outcome = run_command("-d 32 -w 40 -c 4 --plies most --have 1.899")
+    expect outcome.stdout.contains("Cut about 1.8 m")
+    expect outcome == whole_sheet("3x4-3-plies")
   })
 }
 
@@ -646,113 +373,20 @@ test "with any hank, the most plies and a refusal's advice agree with trying eac
 }
 
 test "the last gap between pins isn't pinched by rounding" with scenarios {
-  printed = """
-    Turk's head: 5 leads, 24 bights
-    Handle 31 mm, band 50 mm, cord 2 mm
-    48 passes, 96 crossings
-    Cut about 2.8 m of cord, which allows for slack and two tails.
-
-    Set two rings of 24 pins, 46.0 mm apart, with a pin every 4.06 mm.
-    Hold the handle upright, and number the pins from left to right:
-    T1 to T24 at the top, and B1 to B24 at the bottom. B1 is midway between T1 and T2.
-
-    Make one end fast at T1. Each pass slants right by 2.5 pin spaces,
-    and then goes round the outside of its pin. Count only cord that is already
-    laid: "under 2" means under the next two strands that you meet.
-
-    Pass  1  T1  to B3   free run
-    Pass  2  B3  to T6   free run
-    Pass  3  T6  to B8   free run
-    Pass  4  B8  to T11  free run
-    Pass  5  T11 to B13  free run
-    Pass  6  B13 to T16  free run
-    Pass  7  T16 to B18  free run
-    Pass  8  B18 to T21  free run
-    Pass  9  T21 to B23  free run
-    Pass 10  B23 to T2   under 1
-    Pass 11  T2  to B4   under 1
-    Pass 12  B4  to T7   under 1
-    Pass 13  T7  to B9   under 1
-    Pass 14  B9  to T12  under 1
-    Pass 15  T12 to B14  under 1
-    Pass 16  B14 to T17  under 1
-    Pass 17  T17 to B19  under 1
-    Pass 18  B19 to T22  under 1
-    Pass 19  T22 to B24  under 1
-    Pass 20  B24 to T3   over 1, under 1
-    Pass 21  T3  to B5   over 1, under 1
-    Pass 22  B5  to T8   over 1, under 1
-    Pass 23  T8  to B10  over 1, under 1
-    Pass 24  B10 to T13  over 1, under 1
-    Pass 25  T13 to B15  over 1, under 1
-    Pass 26  B15 to T18  over 1, under 1
-    Pass 27  T18 to B20  over 1, under 1
-    Pass 28  B20 to T23  over 1, under 1
-    Pass 29  T23 to B1   over 1, under 1
-    Pass 30  B1  to T4   under 1, over 1, under 1
-    Pass 31  T4  to B6   under 1, over 1, under 1
-    Pass 32  B6  to T9   under 1, over 1, under 1
-    Pass 33  T9  to B11  under 1, over 1, under 1
-    Pass 34  B11 to T14  under 1, over 1, under 1
-    Pass 35  T14 to B16  under 1, over 1, under 1
-    Pass 36  B16 to T19  under 1, over 1, under 1
-    Pass 37  T19 to B21  under 1, over 1, under 1
-    Pass 38  B21 to T24  under 1, over 1, under 1
-    Pass 39  T24 to B2   under 1, over 1, under 1
-    Pass 40  B2  to T5   over 1, under 1, over 1, under 1
-    Pass 41  T5  to B7   over 1, under 1, over 1, under 1
-    Pass 42  B7  to T10  over 1, under 1, over 1, under 1
-    Pass 43  T10 to B12  over 1, under 1, over 1, under 1
-    Pass 44  B12 to T15  over 1, under 1, over 1, under 1
-    Pass 45  T15 to B17  over 1, under 1, over 1, under 1
-    Pass 46  B17 to T20  over 1, under 1, over 1, under 1
-    Pass 47  T20 to B22  over 1, under 1, over 1, under 1
-    Pass 48  B22 to T1   over 1, under 1, over 1, under 1
-
-    The ends meet at T1. Pull the pins, work out the slack, and hide the ends.
-
-    """
   with_tool(() => {
-    expect run_command("-d 31 -w 50 -c 2 --leads 5") == CommandResult { stdout: printed }
+    outcome = run_command("-d 31 -w 50 -c 2 --leads 5")
+    expect outcome.stdout.contains("a pin every 4.06 mm")
+    expect outcome == whole_sheet("5x24")
   })
 }
 
 // Six steps of 16.8 mm overshoot by 0.269 mm.
 test "a thinner cord can need another decimal place between the same pins" with scenarios {
-  (cord, ring_gap, pin_gap) = each(("2.7", "34.6", "16.8"), ("2.6", "34.8", "16.76"))
-  printed = """
-    Turk's head: 5 leads, 6 bights
-    Handle 32 mm, band 40 mm, cord {cord} mm
-    12 passes, 24 crossings
-    Cut about 1.0 m of cord, which allows for slack and two tails.
-
-    Set two rings of 6 pins, {ring_gap} mm apart, with a pin every {pin_gap} mm.
-    Hold the handle upright, and number the pins from left to right:
-    T1 to T6 at the top, and B1 to B6 at the bottom. B1 is midway between T1 and T2.
-
-    Make one end fast at T1. Each pass slants right by 2.5 pin spaces,
-    and then goes round the outside of its pin. Count only cord that is already
-    laid: "under 2" means under the next two strands that you meet.
-
-    Pass  1  T1 to B3  free run
-    Pass  2  B3 to T6  free run
-    Pass  3  T6 to B2  free run
-    Pass  4  B2 to T5  over 1
-    Pass  5  T5 to B1  over 1
-    Pass  6  B1 to T4  over 1, under 1
-    Pass  7  T4 to B6  over 1, under 1
-    Pass  8  B6 to T3  over 1, under 1, over 1
-    Pass  9  T3 to B5  over 1, under 1, over 1
-    Pass 10  B5 to T2  over 1, under 1, over 1, under 1
-    Pass 11  T2 to B4  over 1, under 1, over 1, under 1
-    Pass 12  B4 to T1  over 1, under 1, over 1, under 1
-
-    The ends meet at T1. Pull the pins, work out the slack, and hide the ends.
-
-    """
+  (cord, pin_gap) = each(("2.7", "16.8"), ("2.6", "16.76"))
   with_tool(() => {
-    expect run_command("-d 32 -w 40 -c {cord} --leads 5 --bights 6")
-      == CommandResult { stdout: printed }
+    outcome = run_command("-d 32 -w 40 -c {cord} --leads 5 --bights 6")
+    expect outcome.stdout.contains("a pin every {pin_gap} mm")
+    expect outcome == whole_sheet("5x6-cord-{cord}")
   })
 }
 
