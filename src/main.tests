@@ -3,6 +3,10 @@ import server/scenarios { CommandResult, read_file, run_command, write_file }
 
 fn with_tool(scene: fn()) { scenarios.run(main, autostart: false, scene) }
 
+// The two commonest refusals for being too tight.
+const other_counts = "too tight for this cord. Try other leads or bights, or a thinner cord"
+const no_braid = "too tight: no braid of this cord fits. Try a thinner cord or a wider band"
+
 fn refused(message: Str) -> CommandResult {
   CommandResult { exit_code: 1, stderr: "collar: {message}\n" }
 }
@@ -32,13 +36,10 @@ test "chooses the counts from the measurements" with scenarios {
 
 test "refuses a knot that's too tight, or needs several cords" with scenarios {
   with_tool(() => {
-    expect run_command("-d 32 -w 10 -c 4")
-      == refused("too tight: no braid of this cord fits. Try a thinner cord or a wider band")
-    expect run_command("-d 32 -w 40 -c 4 --leads 9 --bights 11")
-      == refused("too tight for this cord. Try other leads or bights, or a thinner cord")
+    expect run_command("-d 32 -w 10 -c 4") == refused(no_braid)
+    expect run_command("-d 32 -w 40 -c 4 --leads 9 --bights 11") == refused(other_counts)
     for count in ["--leads 20", "--bights 20"] {
-      expect run_command("-d 32 -w 40 -c 4 {count}")
-        == refused("too tight for this cord. Try other leads or bights, or a thinner cord")
+      expect run_command("-d 32 -w 40 -c 4 {count}") == refused(other_counts)
     }
 
     expect run_command("-d 32 -w 40 -c 4 --leads 6 --bights 9")
@@ -157,8 +158,6 @@ test "six plies are a mistake in the options" with scenarios {
 }
 
 test "a refusal says how many plies would fit" with scenarios {
-  other_counts = "too tight for this cord. Try other leads or bights, or a thinner cord"
-  no_braid = "too tight: no braid of this cord fits. Try a thinner cord or a wider band"
   with_tool(() => {
     expect run_command("-d 32 -w 50.8 -c 4 --leads 5 --bights 4 --plies 3")
       == refused("{other_counts}. At most 2 plies fit")
@@ -195,26 +194,6 @@ test "the most plies are never more than five" with scenarios {
 test "the most plies may be one" with scenarios {
   with_tool(() => {
     expect run_command("-d 20 -w 24 -c 6 --leads 3 --bights 4 --plies most") == whole_sheet("3x4")
-  })
-}
-
-test "the most plies, and a refusal's advice, agree with trying each number" with scenarios {
-  counts = each("", "--leads 4", "--bights 6", "--leads 5 --bights 4", "--leads 4 --bights 2")
-  options = "-d {each(2, 12, 32)} -w {each(10, 16, 30, 90)} -c 4 {counts}"
-  with_tool(() => {
-    outcomes = List.filled_by(5, at => run_command("{options} --plies {at + 1}"))
-    most = outcomes.count(outcome => outcome.exit_code == 0)
-    expect run_command("{options} --plies most") == outcomes[max(most, 1) - 1]
-    for outcome in outcomes[most..] {
-      expect outcome.exit_code == 1
-      expect if most > 0 {
-        outcome.stderr.contains("At most {most} ")
-      } else if outcomes[0].stderr.starts_with("collar: too tight") {
-        outcome.stderr.starts_with("collar: too tight") and not outcome.stderr.contains("At most")
-      } else {
-        outcome == outcomes[0]
-      }
-    }
   })
 }
 
@@ -294,7 +273,6 @@ test "a design that's too tight or shares a factor is refused for that first" wi
 }
 
 test "a refusal only says that plies fit if there's enough cord for them" with scenarios {
-  no_braid = "too tight: no braid of this cord fits. Try a thinner cord or a wider band"
   options = "-d 32 -w 40 -c 4 --plies 5"
   with_tool(() => {
     expect run_command("{options} --have 100000") == refused("{no_braid}. At most 4 plies fit")
@@ -353,25 +331,6 @@ test "I'm never told to cut more than I have, and get that knot's usual sheet an
   })
 }
 
-test "with any hank, the most plies and a refusal's advice agree with trying each number"
-    with scenarios {
-  counts = each("", "--leads 4", "--leads 5 --bights 4")
-  options = "-d 32 -w {each(10, 40, 90)} -c 4 {counts} --have {each("0.5", "1.2", "1.9", "3.1")}"
-  with_tool(() => {
-    outcomes = List.filled_by(5, at => run_command("{options} --plies {at + 1}"))
-    most = outcomes.count(outcome => outcome.exit_code == 0)
-    expect run_command("{options} --plies most") == outcomes[max(most, 1) - 1]
-    for outcome in outcomes[most..] {
-      expect outcome.exit_code == 1
-      if most == 0 {
-        expect not outcome.stderr.contains("At most")
-      } else {
-        expect outcome.stderr.contains("At most {most} ")
-      }
-    }
-  })
-}
-
 test "the last gap between pins isn't pinched by rounding" with scenarios {
   with_tool(() => {
     outcome = run_command("-d 31 -w 50 -c 2 --leads 5")
@@ -394,8 +353,7 @@ test "a refusal doesn't suggest a wider band or other counts that can't help" wi
   with_tool(() => {
     expect run_command("-d 10 -w 100 -c 4 --plies 5")
       == refused("too tight: no braid of this cord fits. Try a thinner cord. At most 4 plies fit")
-    expect run_command("-d 32 -w 10 -c 4 --leads 3")
-      == refused("too tight: no braid of this cord fits. Try a thinner cord or a wider band")
+    expect run_command("-d 32 -w 10 -c 4 --leads 3") == refused(no_braid)
   })
 }
 
@@ -403,8 +361,7 @@ test "a refusal names only the changes that help, and there may be none" with sc
   with_tool(() => {
     expect run_command("-d 32 -w 40 -c 4 --leads 40001")
       == refused("too tight for this cord. Try other leads or bights")
-    expect run_command("-d 32 -w 40 -c 4 --leads 40000")
-      == refused("too tight for this cord. Try other leads or bights, or a thinner cord")
+    expect run_command("-d 32 -w 40 -c 4 --leads 40000") == refused(other_counts)
     expect run_command("-d 32 -w 0.002 -c 0.001")
       == refused("too tight: no braid of this cord fits. Try a wider band")
     expect run_command("-d 0.001 -w 0.002 -c 0.001 --plies 5")
@@ -459,35 +416,42 @@ test "what I'm told to try is what gives a knot room" with scenarios {
 }
 
 test "a refusal says when it's my cord that limits the plies" with scenarios {
-  other_counts = "too tight for this cord. Try other leads or bights, or a thinner cord"
-  no_braid = "too tight: no braid of this cord fits. Try a thinner cord or a wider band"
   with_tool(() => {
-    expect run_command("-d 32 -w 40 -c 4 --plies 5 --have 1.9")
-      == refused("{no_braid}. At most 3 plies fit with the cord that you have")
     expect run_command("-d 32 -w 40 -c 4 --leads 5 --bights 6 --plies 3 --have 1.9")
       == refused("{other_counts}. At most 1 ply fits with the cord that you have")
   })
 }
 
-// How a refusal should end, going by which numbers of plies are accepted with and without a hank.
-fn limit_on_plies(options: Str, have: Str) -> Text? {
-  most =
-    [1, 2, 3, 4, 5].count(plies => run_command("{options} {have} --plies {plies}").exit_code == 0)
+// What should follow "At most" in a refusal, if this many plies are accepted with the sailor's
+// hank. The options leave the hank out, so that they show what a longer cord would allow.
+fn limit_on_plies(options: Str, most: Int) -> Text? {
   if most == 0 { return none }
   count = if most == 1 { "1 ply fits" } else { "{most} plies fit" }
   allows_more = most < 5 and run_command("{options} --plies {most + 1}").exit_code == 0
   if allows_more { "{count} with the cord that you have\n" } else { "{count}\n" }
 }
 
-test "the limit on plies is put down to my cord just when a longer one allows more" with scenarios {
-  counts = each("", "--leads 4", "--bights 6", "--leads 5 --bights 4")
-  options = "-d {each(12, 32)} -w {each(10, 40, 90)} -c 4 {counts}"
+test "the most plies, and the limit in a refusal, agree with trying each number" with scenarios {
+  counts = each("", "--leads 4", "--bights 6", "--leads 5 --bights 4", "--leads 4 --bights 2")
+  options = "-d {each(2, 12, 32)} -w {each(10, 16, 30, 40, 90)} -c 4 {counts}"
   have = each("", "--have 0.5", "--have 1.2", "--have 1.9", "--have 3.1", "--have 100000")
   with_tool(() => {
-    expected = limit_on_plies(options, have)
-    for plies in 1..=5 {
-      outcome = run_command("{options} {have} --plies {plies}")
-      if outcome.exit_code != 0 { expect outcome.stderr.cut_text(". At most ").1 == expected }
+    outcomes = List.filled_by(5, at => run_command("{options} {have} --plies {at + 1}"))
+    most = outcomes.count(outcome => outcome.exit_code == 0)
+    expect run_command("{options} {have} --plies most") == outcomes[max(most, 1) - 1]
+
+    limit = limit_on_plies(options, most)
+    for outcome in outcomes[most..] {
+      expect outcome.exit_code == 1 and outcome.stderr.cut_text(". At most ").1 == limit
+    }
+
+    if most > 0 { return }
+
+    // More plies are refused for the same reason as one, unless that's a hank that's too short.
+    if outcomes[0].stderr.starts_with("collar: too tight") {
+      expect outcomes.all(outcome => outcome.stderr.starts_with("collar: too tight"))
+    } else if have == "" or not outcomes[0].stderr.starts_with("collar: too short") {
+      expect outcomes.all(outcome => outcome == outcomes[0])
     }
   })
 }
