@@ -1,15 +1,9 @@
 // These tests run the real main on a simulated machine.
 import server/scenarios { CommandResult, read_file, run_command, write_file }
 
+// ---- Helpers ----
+
 fn with_tool(scene: fn()) { scenarios.run(main, autostart: false, scene) }
-
-// The two commonest refusals for being too tight.
-const other_counts = "too tight for this cord. Try other leads or bights, or a thinner cord"
-const no_braid = "too tight: no braid of this cord fits. Try a thinner cord or a wider band"
-
-fn refused(message: Str) -> CommandResult {
-  CommandResult { exit_code: 1, stderr: "collar: {message}\n" }
-}
 
 // Each file is a sheet that's known to be right, named for its leads and bights. Don't write them
 // again from the program's output, which is what they check.
@@ -20,44 +14,69 @@ fn whole_sheet(name: Str) -> CommandResult {
   CommandResult { stdout: bytes.utf8() else panic("the sheet isn't text") }
 }
 
-test "prints the whole sheet" with scenarios {
-  with_tool(() => {
-    expect run_command("-d 20 -w 24 -c 6 --leads 3 --bights 4") == whole_sheet("3x4")
-  })
+// The two commonest refusals for being too tight.
+const other_counts = "too tight for this cord. Try other leads or bights, or a thinner cord"
+const no_braid = "too tight: no braid of this cord fits. Try a thinner cord or a wider band"
+
+fn refused(message: Str) -> CommandResult {
+  CommandResult { exit_code: 1, stderr: "collar: {message}\n" }
 }
 
-test "chooses the counts from the measurements" with scenarios {
-  with_tool(() => {
-    printed = run_command("--diameter 32 --width 40 --cord 4").stdout
-    expect printed.starts_with("Turk's head: 9 leads, 10 bights\n")
-    expect run_command("-d 32 -w 40 -c 4 --leads 8").stdout.contains("B1 is straight below T1.")
-  })
+fn too_short(metres: Str, ending: Str = "") -> CommandResult {
+  refused("too short: the shortest knot that fits takes {metres} m of cord{ending}")
 }
 
-test "refuses a knot that's too tight, or needs several cords" with scenarios {
-  with_tool(() => {
-    expect run_command("-d 32 -w 10 -c 4") == refused(no_braid)
-    expect run_command("-d 32 -w 40 -c 4 --leads 9 --bights 11") == refused(other_counts)
-    for count in ["--leads 20", "--bights 20"] {
-      expect run_command("-d 32 -w 40 -c 4 {count}") == refused(other_counts)
-    }
-
-    expect run_command("-d 32 -w 40 -c 4 --leads 6 --bights 9")
-      == refused("the leads and bights share a factor of 3, so that knot takes 3 cords, not one")
-  })
+// Reads a length such as "1.9 m" that comes after some words, in millimetres.
+fn length_after(text: Str, words: Str) -> Int {
+  (_, some(rest)) = text.cut_text(words) else panic("those words weren't printed")
+  (rest.cut(' ').0.replace(".", "").to_int() else panic("no length follows those words")) * 100
 }
 
-test "refuses a knot whose strands can't lie side by side" with scenarios {
-  options = each(
-    "-d 32 -w 40 -c 4 --leads 11 --bights 2",  // 44 mm of cord across a 40 mm band
-    "-d 32 -w 40 -c 4 --leads 3 --bights 16",  // 128 mm of cord in a turn of 113 mm
-    "-d 32 -w 11 -c 4",
-  )
-  with_tool(() => {
-    outcome = run_command(options)
-    expect outcome.exit_code == 1 and outcome.stderr.starts_with("collar: too tight")
-  })
+fn have_option(millimetres: Int) -> Text {
+  "--have {millimetres / 1000}.{(millimetres % 1000).zero_pad(3)}"
 }
+
+// With next to no cord, every knot that has room is too short, so no huge sheet is printed.
+fn finds_room(options: Str) -> Bool {
+  outcome = run_command("{options} --have 0.001")
+  expect outcome.exit_code == 1
+  outcome.stderr.starts_with("collar: too short")
+}
+
+// What the sailor could try in place of each option, out to its limit.
+const other_cords = ["0.001", "0.1", "3"]
+const other_widths = ["120", "100000"]
+const other_pairs = ["", "--leads 4", "--bights 3"]
+
+// Makes each change alone, and expects a refusal for tightness to name just those that give room.
+fn follow_advice(diameter: Str, width: Str, cord: Str, counts: Str, plies: Str) {
+  options = "-d {diameter} -w {width} -c {cord} {counts} --plies {plies}"
+  if not run_command("{options} --have 0.001").stderr.contains("too tight") { return }
+
+  fixed = "-d {diameter} --plies {plies.replace("most", "1")}"
+  by_counts = other_pairs.any(other => finds_room("{fixed} -w {width} -c {cord} {other}"))
+  by_cord = other_cords.any(other => finds_room("{fixed} -w {width} -c {other} {counts}"))
+  by_width = other_widths.any(other => finds_room("{fixed} -w {other} -c {cord} {counts}"))
+  for have in ["", "--have 0.001", "--have 1.9"] {
+    refusal = run_command("{options} {have}").stderr
+    expect refusal.contains("other leads or bights") == by_counts
+    expect refusal.contains("no braid of this cord fits") == not by_counts
+    expect refusal.contains("a thinner cord") == by_cord
+    expect refusal.contains("a wider band") == (by_width and not by_counts)
+    expect refusal.contains("Try") == (by_counts or by_cord or by_width)
+  }
+}
+
+// What should follow "At most" in a refusal, if this many plies are accepted with the sailor's
+// hank. The options leave the hank out, so that they show what a longer cord would allow.
+fn limit_on_plies(options: Str, most: Int) -> Text? {
+  if most == 0 { return none }
+  count = if most == 1 { "1 ply fits" } else { "{most} plies fit" }
+  allows_more = most < 5 and run_command("{options} --plies {most + 1}").exit_code == 0
+  if allows_more { "{count} with the cord that you have\n" } else { "{count}\n" }
+}
+
+// ---- Mistakes in the options ----
 
 test "a bad number is a mistake in the options" with scenarios {
   mistake = each(
@@ -93,37 +112,60 @@ test "a bad number is a mistake in the options" with scenarios {
   })
 }
 
-test "saves the picture, and prints the same sheet" with scenarios {
+test "six plies are a mistake in the options" with scenarios {
   with_tool(() => {
-    expect run_command("-d 20 -w 24 -c 6 --leads 3 --bights 4 --svg knot.svg") == whole_sheet("3x4")
-    svg = read_file("knot.svg") else panic("the picture wasn't saved")
-    expect svg.starts_with("<svg") and svg.contains("3 leads, 4 bights")
+    outcome = run_command("-d 32 -w 40 -c 4 --plies 6")
+    expect outcome.exit_code == 2 and outcome.stdout == "" and outcome.stderr.contains("plies")
   })
 }
 
-test "a refused design saves nothing" with scenarios {
+test "no cord at all is a mistake in the options" with scenarios {
   with_tool(() => {
-    expect run_command("-d 32 -w 10 -c 4 --svg knot.svg").exit_code == 1
-    expect read_file("knot.svg") is none
+    outcome = run_command("-d 32 -w 40 -c 4 --have 0")
+    expect outcome.exit_code == 2 and outcome.stdout == "" and outcome.stderr.contains("have")
   })
 }
 
-test "an old picture outlives a refused design, and is replaced by one that fits" with scenarios {
+// ---- The sheet ----
+
+test "prints the whole sheet" with scenarios {
   with_tool(() => {
-    write_file("knot.svg", "last year's")
-    expect run_command("-d 32 -w 10 -c 4 --svg knot.svg").exit_code == 1
-    expect read_file("knot.svg") == "last year's"
-    expect run_command("-d 32 -w 40 -c 4 --svg knot.svg").exit_code == 0
-    expect read_file("knot.svg") is some(svg) and svg.starts_with("<svg")
+    expect run_command("-d 20 -w 24 -c 6 --leads 3 --bights 4") == whole_sheet("3x4")
   })
 }
 
-test "reports a picture that can't be saved" with scenarios {
+test "chooses the counts from the measurements" with scenarios {
   with_tool(() => {
-    expect run_command("-d 32 -w 40 -c 4 --svg nowhere/knot.svg") == CommandResult {
-      exit_code: 3,
-      stderr: "collar: \"nowhere/knot.svg\": no such file or folder\n",
-    }
+    printed = run_command("--diameter 32 --width 40 --cord 4").stdout
+    expect printed.starts_with("Turk's head: 9 leads, 10 bights\n")
+    expect run_command("-d 32 -w 40 -c 4 --leads 8").stdout.contains("B1 is straight below T1.")
+  })
+}
+
+test "the last gap between pins isn't pinched by rounding" with scenarios {
+  with_tool(() => {
+    outcome = run_command("-d 31 -w 50 -c 2 --leads 5")
+    expect outcome.stdout.contains("a pin every 4.06 mm")
+    expect outcome == whole_sheet("5x24")
+  })
+}
+
+// Six steps of 16.8 mm overshoot by 0.269 mm.
+test "a thinner cord can need another decimal place between the same pins" with scenarios {
+  (cord, pin_gap) = each(("2.7", "16.8"), ("2.6", "16.76"))
+  with_tool(() => {
+    outcome = run_command("-d 32 -w 40 -c {cord} --leads 5 --bights 6")
+    expect outcome.stdout.contains("a pin every {pin_gap} mm")
+    expect outcome == whole_sheet("5x6-cord-{cord}")
+  })
+}
+
+// ---- Plies ----
+
+test "one ply is the default" with scenarios {
+  options = each("-d 32 -w 40 -c 4", "-d 32 -w 10 -c 4")
+  with_tool(() => {
+    expect run_command("{options} --plies 1") == run_command(options)
   })
 }
 
@@ -143,35 +185,9 @@ test "prints the sheet for a tripled knot" with scenarios {
   })
 }
 
-test "one ply is the default" with scenarios {
-  options = each("-d 32 -w 40 -c 4", "-d 32 -w 10 -c 4")
+test "the most plies may be one" with scenarios {
   with_tool(() => {
-    expect run_command("{options} --plies 1") == run_command(options)
-  })
-}
-
-test "six plies are a mistake in the options" with scenarios {
-  with_tool(() => {
-    outcome = run_command("-d 32 -w 40 -c 4 --plies 6")
-    expect outcome.exit_code == 2 and outcome.stdout == "" and outcome.stderr.contains("plies")
-  })
-}
-
-test "a refusal says how many plies would fit" with scenarios {
-  with_tool(() => {
-    expect run_command("-d 32 -w 50.8 -c 4 --leads 5 --bights 4 --plies 3")
-      == refused("{other_counts}. At most 2 plies fit")
-    expect run_command("-d 20 -w 24 -c 6 --leads 3 --bights 4 --plies 4")
-      == refused("too tight: no braid of this cord fits. Try a thinner cord. At most 1 ply fits")
-    expect run_command("-d 32 -w 40 -c 4 --plies 5") == refused("{no_braid}. At most 4 plies fit")
-    expect run_command("-d 32 -w 10 -c 4 --plies 2") == refused(no_braid)
-  })
-}
-
-test "counts that share a factor are refused for that, however many plies" with scenarios {
-  with_tool(() => {
-    expect run_command("-d 32 -w 40 -c 4 --leads 4 --bights 6 --plies 5")
-      == refused("the leads and bights share a factor of 2, so that knot takes 2 cords, not one")
+    expect run_command("-d 20 -w 24 -c 6 --leads 3 --bights 4 --plies most") == whole_sheet("3x4")
   })
 }
 
@@ -191,23 +207,7 @@ test "the most plies are never more than five" with scenarios {
   })
 }
 
-test "the most plies may be one" with scenarios {
-  with_tool(() => {
-    expect run_command("-d 20 -w 24 -c 6 --leads 3 --bights 4 --plies most") == whole_sheet("3x4")
-  })
-}
-
-test "the picture of several plies has the sheet's title, and says which is ply 1" with scenarios {
-  with_tool(() => {
-    expect run_command("-d 32 -w 40 -c 4 --plies 4 --svg four.svg").exit_code == 0
-    svg = read_file("four.svg") else panic("the picture wasn't saved")
-    expect svg.contains("<title>Turk&#39;s head: 3 leads, 2 bights, 4 plies</title>")
-    expect svg.contains("Ply 1 is the red cord, nearest the top edge.")
-
-    expect run_command("-d 32 -w 40 -c 4 --plies most --svg most.svg").exit_code == 0
-    expect read_file("most.svg") == svg
-  })
-}
+// ---- The cord that I have ----
 
 test "a hank that's too short for the fullest knot gets the fullest that it's enough for"
     with scenarios {
@@ -243,19 +243,29 @@ test "a millimetre less than the sheet would say isn't enough" with scenarios {
   })
 }
 
-fn too_short(metres: Str, ending: Str = "") -> CommandResult {
-  refused("too short: the shortest knot that fits takes {metres} m of cord{ending}")
+test "I'm never told to cut more than I have, and get that knot's usual sheet and picture"
+    with scenarios {
+  options = "-d 45 -w 100 -c 3 --plies {each("1", "2", "most")}"
+  millimetres = each(1_600, 2_099, 2_100, 7_500, 100_000_000)
+  with_tool(() => {
+    outcome = run_command("{options} {have_option(millimetres)} --svg have.svg")
+    expect length_after(outcome.stdout, "Cut about ") <= millimetres
+
+    title = outcome.stdout.lines()[0].words().list()
+    counts = "--leads {title[2]} --bights {title[4]} --plies {title.get(6) else "1"}"
+    expect run_command("-d 45 -w 100 -c 3 {counts} --svg counts.svg") == outcome
+    expect read_file("have.svg") is some(svg) and read_file("counts.svg") == svg
+  })
 }
 
-test "too little cord for any knot is refused with the least length, and saves nothing"
-    with scenarios {
+// ---- Refusals: several cords, and which reason comes first ----
+
+test "counts that share a factor are refused for that, however many plies" with scenarios {
   with_tool(() => {
-    expect run_command("-d 32 -w 40 -c 4 --leads 6 --have 1.1 --svg knot.svg") == too_short("1.2")
-    expect read_file("knot.svg") is none
-    expect run_command("-d 40 -w 60 -c 2 --leads 4 --bights 3 --plies most --have 0.8")
-      == too_short("0.9")
-    expect run_command("-d 40 -w 60 -c 2 --leads 4 --bights 3 --plies 5 --have 0.9")
-      == too_short("3.6", ". At most 1 ply fits with the cord that you have")
+    expect run_command("-d 32 -w 40 -c 4 --leads 6 --bights 9")
+      == refused("the leads and bights share a factor of 3, so that knot takes 3 cords, not one")
+    expect run_command("-d 32 -w 40 -c 4 --leads 4 --bights 6 --plies 5")
+      == refused("the leads and bights share a factor of 2, so that knot takes 2 cords, not one")
   })
 }
 
@@ -272,80 +282,27 @@ test "a design that's too tight or shares a factor is refused for that first" wi
   })
 }
 
-test "a refusal only says that plies fit if there's enough cord for them" with scenarios {
-  options = "-d 32 -w 40 -c 4 --plies 5"
+// ---- Refusals: too tight, and what to try ----
+
+test "refuses a knot that's too tight" with scenarios {
   with_tool(() => {
-    expect run_command("{options} --have 100000") == refused("{no_braid}. At most 4 plies fit")
-    expect run_command("{options} --have 1.9")
-      == refused("{no_braid}. At most 3 plies fit with the cord that you have")
-    expect run_command("{options} --have 0.1") == refused(no_braid)
+    expect run_command("-d 32 -w 10 -c 4") == refused(no_braid)
+    expect run_command("-d 32 -w 40 -c 4 --leads 9 --bights 11") == refused(other_counts)
+    for count in ["--leads 20", "--bights 20"] {
+      expect run_command("-d 32 -w 40 -c 4 {count}") == refused(other_counts)
+    }
   })
 }
 
-test "no cord at all is a mistake in the options" with scenarios {
+test "refuses a knot whose strands can't lie side by side" with scenarios {
+  options = each(
+    "-d 32 -w 40 -c 4 --leads 11 --bights 2",  // 44 mm of cord across a 40 mm band
+    "-d 32 -w 40 -c 4 --leads 3 --bights 16",  // 128 mm of cord in a turn of 113 mm
+    "-d 32 -w 11 -c 4",
+  )
   with_tool(() => {
-    outcome = run_command("-d 32 -w 40 -c 4 --have 0")
-    expect outcome.exit_code == 2 and outcome.stdout == "" and outcome.stderr.contains("have")
-  })
-}
-
-// Reads a length such as "1.9 m" that comes after some words, in millimetres.
-fn length_after(text: Str, words: Str) -> Int {
-  (_, some(rest)) = text.cut_text(words) else panic("those words weren't printed")
-  (rest.cut(' ').0.replace(".", "").to_int() else panic("no length follows those words")) * 100
-}
-
-fn have_option(millimetres: Int) -> Text {
-  "--have {millimetres / 1000}.{(millimetres % 1000).zero_pad(3)}"
-}
-
-test "the shortest length that I'm told is enough, and any less isn't" with scenarios {
-  counts = each("", "--leads 6", "--bights 6", "--leads 5 --bights 4")
-  plies = each("1", "3", "most")
-  options = "{each("-d 45 -w 100 -c 3", "-d 300 -w 70.5 -c 0.8")} {counts} --plies {plies}"
-  with_tool(() => {
-    refusal = run_command("{options} --have 0.001")
-    shortest = length_after(refusal.stderr, "takes ")
-
-    // Just too little for three plies is plenty for two.
-    ending = if plies == "3" { ". At most 2 plies fit with the cord that you have" } else { "" }
-    expect run_command("{options} {have_option(shortest - 1)}")
-      == CommandResult { ..refusal, stderr: "{refusal.stderr.trim_end()}{ending}\n" }
-    printed = run_command("{options} {have_option(shortest)}").stdout
-    expect length_after(printed, "Cut about ") == shortest
-  })
-}
-
-test "I'm never told to cut more than I have, and get that knot's usual sheet and picture"
-    with scenarios {
-  options = "-d 45 -w 100 -c 3 --plies {each("1", "2", "most")}"
-  millimetres = each(1_600, 2_099, 2_100, 7_500, 100_000_000)
-  with_tool(() => {
-    outcome = run_command("{options} {have_option(millimetres)} --svg have.svg")
-    expect length_after(outcome.stdout, "Cut about ") <= millimetres
-
-    title = outcome.stdout.lines()[0].words().list()
-    counts = "--leads {title[2]} --bights {title[4]} --plies {title.get(6) else "1"}"
-    expect run_command("-d 45 -w 100 -c 3 {counts} --svg counts.svg") == outcome
-    expect read_file("have.svg") is some(svg) and read_file("counts.svg") == svg
-  })
-}
-
-test "the last gap between pins isn't pinched by rounding" with scenarios {
-  with_tool(() => {
-    outcome = run_command("-d 31 -w 50 -c 2 --leads 5")
-    expect outcome.stdout.contains("a pin every 4.06 mm")
-    expect outcome == whole_sheet("5x24")
-  })
-}
-
-// Six steps of 16.8 mm overshoot by 0.269 mm.
-test "a thinner cord can need another decimal place between the same pins" with scenarios {
-  (cord, pin_gap) = each(("2.7", "16.8"), ("2.6", "16.76"))
-  with_tool(() => {
-    outcome = run_command("-d 32 -w 40 -c {cord} --leads 5 --bights 6")
-    expect outcome.stdout.contains("a pin every {pin_gap} mm")
-    expect outcome == whole_sheet("5x6-cord-{cord}")
+    outcome = run_command(options)
+    expect outcome.exit_code == 1 and outcome.stderr.starts_with("collar: too tight")
   })
 }
 
@@ -375,43 +332,66 @@ test "a refusal names only the changes that help, and there may be none" with sc
   })
 }
 
-// With next to no cord, every knot that has room is too short, so no huge sheet is printed.
-fn finds_room(options: Str) -> Bool {
-  outcome = run_command("{options} --have 0.001")
-  expect outcome.exit_code == 1
-  outcome.stderr.starts_with("collar: too short")
-}
-
-// What the sailor could try in place of each option, out to its limit.
-const other_cords = ["0.001", "0.1", "3"]
-const other_widths = ["120", "100000"]
-const other_pairs = ["", "--leads 4", "--bights 3"]
-
-// Makes each change alone, and expects a refusal for tightness to name just those that give room.
-fn follow_advice(diameter: Str, width: Str, cord: Str, counts: Str, plies: Str) {
-  options = "-d {diameter} -w {width} -c {cord} {counts} --plies {plies}"
-  if not run_command("{options} --have 0.001").stderr.contains("too tight") { return }
-
-  fixed = "-d {diameter} --plies {plies.replace("most", "1")}"
-  by_counts = other_pairs.any(other => finds_room("{fixed} -w {width} -c {cord} {other}"))
-  by_cord = other_cords.any(other => finds_room("{fixed} -w {width} -c {other} {counts}"))
-  by_width = other_widths.any(other => finds_room("{fixed} -w {other} -c {cord} {counts}"))
-  for have in ["", "--have 0.001", "--have 1.9"] {
-    refusal = run_command("{options} {have}").stderr
-    expect refusal.contains("other leads or bights") == by_counts
-    expect refusal.contains("no braid of this cord fits") == not by_counts
-    expect refusal.contains("a thinner cord") == by_cord
-    expect refusal.contains("a wider band") == (by_width and not by_counts)
-    expect refusal.contains("Try") == (by_counts or by_cord or by_width)
-  }
-}
-
 test "what I'm told to try is what gives a knot room" with scenarios {
   (diameter, cord) = each(("0.001", "0.001"), ("0.002", "4"), ("10", "4"), ("32", "0.001"))
   width = each("0.002", "0.02", "10", "100")
   counts = each("", "--leads 3", "--leads 30", "--bights 20", "--leads 5 --bights 4")
   with_tool(() => {
     for plies in ["most", "2", "5"] { follow_advice(diameter, width, cord, counts, plies) }
+  })
+}
+
+// ---- Refusals: too short ----
+
+test "too little cord for any knot is refused with the least length, and saves nothing"
+    with scenarios {
+  with_tool(() => {
+    expect run_command("-d 32 -w 40 -c 4 --leads 6 --have 1.1 --svg knot.svg") == too_short("1.2")
+    expect read_file("knot.svg") is none
+    expect run_command("-d 40 -w 60 -c 2 --leads 4 --bights 3 --plies most --have 0.8")
+      == too_short("0.9")
+    expect run_command("-d 40 -w 60 -c 2 --leads 4 --bights 3 --plies 5 --have 0.9")
+      == too_short("3.6", ". At most 1 ply fits with the cord that you have")
+  })
+}
+
+test "the shortest length that I'm told is enough, and any less isn't" with scenarios {
+  counts = each("", "--leads 6", "--bights 6", "--leads 5 --bights 4")
+  plies = each("1", "3", "most")
+  options = "{each("-d 45 -w 100 -c 3", "-d 300 -w 70.5 -c 0.8")} {counts} --plies {plies}"
+  with_tool(() => {
+    refusal = run_command("{options} --have 0.001")
+    shortest = length_after(refusal.stderr, "takes ")
+
+    // Just too little for three plies is plenty for two.
+    ending = if plies == "3" { ". At most 2 plies fit with the cord that you have" } else { "" }
+    expect run_command("{options} {have_option(shortest - 1)}")
+      == CommandResult { ..refusal, stderr: "{refusal.stderr.trim_end()}{ending}\n" }
+    printed = run_command("{options} {have_option(shortest)}").stdout
+    expect length_after(printed, "Cut about ") == shortest
+  })
+}
+
+// ---- Refusals: how many plies fit ----
+
+test "a refusal says how many plies would fit" with scenarios {
+  with_tool(() => {
+    expect run_command("-d 32 -w 50.8 -c 4 --leads 5 --bights 4 --plies 3")
+      == refused("{other_counts}. At most 2 plies fit")
+    expect run_command("-d 20 -w 24 -c 6 --leads 3 --bights 4 --plies 4")
+      == refused("too tight: no braid of this cord fits. Try a thinner cord. At most 1 ply fits")
+    expect run_command("-d 32 -w 40 -c 4 --plies 5") == refused("{no_braid}. At most 4 plies fit")
+    expect run_command("-d 32 -w 10 -c 4 --plies 2") == refused(no_braid)
+  })
+}
+
+test "a refusal only says that plies fit if there's enough cord for them" with scenarios {
+  options = "-d 32 -w 40 -c 4 --plies 5"
+  with_tool(() => {
+    expect run_command("{options} --have 100000") == refused("{no_braid}. At most 4 plies fit")
+    expect run_command("{options} --have 1.9")
+      == refused("{no_braid}. At most 3 plies fit with the cord that you have")
+    expect run_command("{options} --have 0.1") == refused(no_braid)
   })
 }
 
@@ -422,13 +402,11 @@ test "a refusal says when it's my cord that limits the plies" with scenarios {
   })
 }
 
-// What should follow "At most" in a refusal, if this many plies are accepted with the sailor's
-// hank. The options leave the hank out, so that they show what a longer cord would allow.
-fn limit_on_plies(options: Str, most: Int) -> Text? {
-  if most == 0 { return none }
-  count = if most == 1 { "1 ply fits" } else { "{most} plies fit" }
-  allows_more = most < 5 and run_command("{options} --plies {most + 1}").exit_code == 0
-  if allows_more { "{count} with the cord that you have\n" } else { "{count}\n" }
+test "a cord that's too short for my plies may still tie fewer" with scenarios {
+  with_tool(() => {
+    expect run_command("-d 32 -w 40 -c 4 --plies 3 --have 1.2")
+      == too_short("1.6", ". At most 2 plies fit with the cord that you have")
+  })
 }
 
 test "the most plies, and the limit in a refusal, agree with trying each number" with scenarios {
@@ -456,10 +434,25 @@ test "the most plies, and the limit in a refusal, agree with trying each number"
   })
 }
 
-test "a cord that's too short for my plies may still tie fewer" with scenarios {
+// ---- The picture ----
+
+test "saves the picture, and prints the same sheet" with scenarios {
   with_tool(() => {
-    expect run_command("-d 32 -w 40 -c 4 --plies 3 --have 1.2")
-      == too_short("1.6", ". At most 2 plies fit with the cord that you have")
+    expect run_command("-d 20 -w 24 -c 6 --leads 3 --bights 4 --svg knot.svg") == whole_sheet("3x4")
+    svg = read_file("knot.svg") else panic("the picture wasn't saved")
+    expect svg.starts_with("<svg") and svg.contains("3 leads, 4 bights")
+  })
+}
+
+test "the picture of several plies has the sheet's title, and says which is ply 1" with scenarios {
+  with_tool(() => {
+    expect run_command("-d 32 -w 40 -c 4 --plies 4 --svg four.svg").exit_code == 0
+    svg = read_file("four.svg") else panic("the picture wasn't saved")
+    expect svg.contains("<title>Turk&#39;s head: 3 leads, 2 bights, 4 plies</title>")
+    expect svg.contains("Ply 1 is the red cord, nearest the top edge.")
+
+    expect run_command("-d 32 -w 40 -c 4 --plies most --svg most.svg").exit_code == 0
+    expect read_file("most.svg") == svg
   })
 }
 
@@ -469,5 +462,31 @@ test "the picture of a steep knot says to set the pins by the sheet" with scenar
     expect printed.contains("194.0 mm apart")
     svg = read_file("knot.svg") else panic("the picture wasn't saved")
     expect svg.contains(">Not a template: set the pins by the sheet's distances.</text>")
+  })
+}
+
+test "a refused design saves nothing" with scenarios {
+  with_tool(() => {
+    expect run_command("-d 32 -w 10 -c 4 --svg knot.svg").exit_code == 1
+    expect read_file("knot.svg") is none
+  })
+}
+
+test "an old picture outlives a refused design, and is replaced by one that fits" with scenarios {
+  with_tool(() => {
+    write_file("knot.svg", "last year's")
+    expect run_command("-d 32 -w 10 -c 4 --svg knot.svg").exit_code == 1
+    expect read_file("knot.svg") == "last year's"
+    expect run_command("-d 32 -w 40 -c 4 --svg knot.svg").exit_code == 0
+    expect read_file("knot.svg") is some(svg) and svg.starts_with("<svg")
+  })
+}
+
+test "reports a picture that can't be saved" with scenarios {
+  with_tool(() => {
+    expect run_command("-d 32 -w 40 -c 4 --svg nowhere/knot.svg") == CommandResult {
+      exit_code: 3,
+      stderr: "collar: \"nowhere/knot.svg\": no such file or folder\n",
+    }
   })
 }
