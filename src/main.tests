@@ -142,6 +142,22 @@ test "chooses the counts from the measurements" with scenarios {
   })
 }
 
+test "chooses the leads for the bights that I give" with scenarios {
+  with_tool(() => {
+    outcome = run_command("--diameter 25 --width 60 --cord 4 --bights 2")
+    expect outcome.stdout.contains("15 leads, 2 bights")
+    expect outcome == whole_sheet("15x2")
+  })
+}
+
+test "a pass may go right round the handle" with scenarios {
+  with_tool(() => {
+    outcome = run_command("-d 32 -w 40 -c 4 --leads 8 --bights 3")
+    expect outcome.stdout.contains("1 full turn and 1 pin space,")
+    expect outcome == whole_sheet("8x3")
+  })
+}
+
 test "the last gap between pins isn't pinched by rounding" with scenarios {
   with_tool(() => {
     outcome = run_command("-d 31 -w 50 -c 2 --leads 5")
@@ -157,6 +173,14 @@ test "a thinner cord can need another decimal place between the same pins" with 
     outcome = run_command("-d 32 -w 40 -c {cord} --leads 5 --bights 6")
     expect outcome.stdout.contains("a pin every {pin_gap} mm")
     expect outcome == whole_sheet("5x6-cord-{cord}")
+  })
+}
+
+test "a tiny knot gets more decimal places in both distances" with scenarios {
+  with_tool(() => {
+    outcome = run_command("-d 0.032 -w 0.04 -c 0.004 --leads 3 --bights 2")
+    expect outcome.stdout.contains("0.03 mm apart, with a pin every 0.0503 mm")
+    expect outcome == whole_sheet("3x2-tiny")
   })
 }
 
@@ -182,6 +206,14 @@ test "prints the sheet for a tripled knot" with scenarios {
     outcome = run_command("-d 32 -w 40 -c 4 --plies 3")
     expect outcome.stdout.contains("3 leads, 5 bights, 3 plies")
     expect outcome == whole_sheet("3x5-3-plies")
+  })
+}
+
+test "prints the sheet for four plies" with scenarios {
+  with_tool(() => {
+    outcome = run_command("-d 32 -w 40 -c 4 --plies 4 --svg knot.svg")
+    expect outcome.stdout.contains("3 leads, 2 bights, 4 plies")
+    expect outcome == whole_sheet("3x2-4-plies")
   })
 }
 
@@ -266,6 +298,8 @@ test "counts that share a factor are refused for that, however many plies" with 
       == refused("the leads and bights share a factor of 3, so that knot takes 3 cords, not one")
     expect run_command("-d 32 -w 40 -c 4 --leads 4 --bights 6 --plies 5")
       == refused("the leads and bights share a factor of 2, so that knot takes 2 cords, not one")
+    expect run_command("-d 32 -w 40 -c 4 --leads 24 --bights 36 --plies most --have 0.1")
+      == refused("the leads and bights share a factor of 12, so that knot takes 12 cords, not one")
   })
 }
 
@@ -316,13 +350,18 @@ test "a refusal doesn't suggest a wider band or other counts that can't help" wi
 
 test "a refusal names only the changes that help, and there may be none" with scenarios {
   with_tool(() => {
-    expect run_command("-d 32 -w 40 -c 4 --leads 40001")
-      == refused("too tight for this cord. Try other leads or bights")
+    for leads in [40001, 99999] {
+      expect run_command("-d 32 -w 40 -c 4 --leads {leads}")
+        == refused("too tight for this cord. Try other leads or bights")
+    }
+
     expect run_command("-d 32 -w 40 -c 4 --leads 40000") == refused(other_counts)
     expect run_command("-d 32 -w 0.002 -c 0.001")
       == refused("too tight: no braid of this cord fits. Try a wider band")
-    expect run_command("-d 0.001 -w 0.002 -c 0.001 --plies 5")
-      == refused("too tight: no braid of this cord fits")
+    for width in ["0.001", "0.002"] {
+      expect run_command("-d 0.001 -w {width} -c 0.001 --plies 5")
+        == refused("too tight: no braid of this cord fits")
+    }
 
     // A wider band would only help with fewer bights, or if it could be more than 100 m wide.
     for options in ["-d 32 -w 10 -c 4 --bights 20", "-d 100000 -w 10 -c 40000"] {
