@@ -1,6 +1,8 @@
 // Which changes would get the sailor past a refusal. Each is judged alone, with his other options
 // as they are, and on room alone, whatever length of cord he has.
-import ./design { Wish, fits, has_room_for_a_knot, some_knot_fits, some_knot_has_room }
+import ./design {
+  Wish, knot_has_room, has_room_for_a_knot, some_knot_has_room_and_cord, some_knot_has_room,
+}
 import ./fit { Length, Measurements, Plies, max_length, max_plies, min_length }
 
 pub fn other_counts_help(sizes: Measurements) -> Bool {
@@ -34,7 +36,10 @@ pub fn wider_band_helps(sizes: Measurements, wish: Wish) -> Bool {
 pub fn longer_cord_allows_more(sizes: Measurements, wish: Wish, plies: Plies) -> Bool {
   claim result == any more: Plies {
     more > plies
-      and some_knot_fits(Measurements { ..sizes, plies: more }, Wish { ..wish, have: none })
+      and some_knot_has_room_and_cord(
+        Measurements { ..sizes, plies: more },
+        Wish { ..wish, have: none },
+      )
   }
 
   if plies == max_plies { return false }
@@ -46,8 +51,8 @@ proof fn thinnest_cord_is_best(sizes: Measurements, wish: Wish) {
   claim every cord: Length {
     every leads: Int {
       every bights: Int {
-        if fits(Measurements { ..sizes, cord }, wish, leads, bights) {
-          fits(Measurements { ..sizes, cord: min_length }, wish, leads, bights)
+        if knot_has_room(Measurements { ..sizes, cord }, wish, leads, bights) {
+          knot_has_room(Measurements { ..sizes, cord: min_length }, wish, leads, bights)
         }
       }
     }
@@ -60,8 +65,8 @@ proof fn widest_band_is_best(sizes: Measurements, wish: Wish) {
   claim every width: Length {
     every leads: Int {
       every bights: Int {
-        if fits(Measurements { ..sizes, width }, wish, leads, bights) {
-          fits(Measurements { ..sizes, width: max_length }, wish, leads, bights)
+        if knot_has_room(Measurements { ..sizes, width }, wish, leads, bights) {
+          knot_has_room(Measurements { ..sizes, width: max_length }, wish, leads, bights)
         }
       }
     }
@@ -74,8 +79,9 @@ proof fn fewer_plies_have_room(sizes: Measurements, wish: Wish, plies: Plies) {
   claim every more: Plies {
     every leads: Int {
       every bights: Int {
-        if more > plies and fits(Measurements { ..sizes, plies: more }, wish, leads, bights) {
-          fits(Measurements { ..sizes, plies }, wish, leads, bights)
+        if more > plies
+            and knot_has_room(Measurements { ..sizes, plies: more }, wish, leads, bights) {
+          knot_has_room(Measurements { ..sizes, plies }, wish, leads, bights)
         }
       }
     }

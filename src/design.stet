@@ -1,4 +1,7 @@
 // Chooses the knot for a handle.
+//
+// A knot "has room" if it isn't too tight, whatever length of cord the sailor has. It "has room and
+// cord" if he also has enough cord to tie it.
 import ./cut { Hank }
 import ./fit {
   Measurements, Plies, fewer_plies_are_clear, fewer_strands_are_clear, max_plies, strands_are_clear,
@@ -11,7 +14,7 @@ pub data Wish { leads: Leads? = none, bights: Bights? = none, have: Hank? = none
 pub type Refusal =
   | too_tight
   | needs_cords(Int)
-  | too_short(F64)  // The shortest knot that fits takes this many metres.
+  | too_short(F64)  // The shortest knot that has room takes this many metres.
 
 pub fn has_enough(sizes: Measurements, wish: Wish, leads: Leads, bights: Bights) -> Bool {
   have = wish.have else return true
@@ -19,7 +22,7 @@ pub fn has_enough(sizes: Measurements, wish: Wish, leads: Leads, bights: Bights)
 }
 
 // One cord can tie this knot, and it keeps the sailor's counts and has room.
-pub spec fn fits(sizes: Measurements, wish: Wish, leads: Int, bights: Int) -> Bool {
+pub spec fn knot_has_room(sizes: Measurements, wish: Wish, leads: Int, bights: Int) -> Bool {
   (wish.leads else min_leads) <= leads <= (wish.leads else max_count)
     and (wish.bights else min_bights) <= bights <= (wish.bights else max_count)
     and leads.gcd(bights) == 1
@@ -28,17 +31,22 @@ pub spec fn fits(sizes: Measurements, wish: Wish, leads: Int, bights: Int) -> Bo
 
 pub spec fn some_knot_has_room(sizes: Measurements, wish: Wish) -> Bool {
   any leads: Int {
-    any bights: Int { fits(sizes, wish, leads, bights) }
+    any bights: Int { knot_has_room(sizes, wish, leads, bights) }
   }
 }
 
-pub spec fn is_candidate(sizes: Measurements, wish: Wish, leads: Int, bights: Int) -> Bool {
-  fits(sizes, wish, leads, bights) and has_enough(sizes, wish, leads, bights)
+pub spec fn knot_has_room_and_cord(
+  sizes: Measurements,
+  wish: Wish,
+  leads: Int,
+  bights: Int,
+) -> Bool {
+  knot_has_room(sizes, wish, leads, bights) and has_enough(sizes, wish, leads, bights)
 }
 
-pub spec fn some_knot_fits(sizes: Measurements, wish: Wish) -> Bool {
+pub spec fn some_knot_has_room_and_cord(sizes: Measurements, wish: Wish) -> Bool {
   any leads: Int {
-    any bights: Int { is_candidate(sizes, wish, leads, bights) }
+    any bights: Int { knot_has_room_and_cord(sizes, wish, leads, bights) }
   }
 }
 
@@ -54,24 +62,26 @@ pub fn choose(sizes: Measurements, wish: Wish) -> Knot {
   claim never panics
   claim terminates
 
-  claim if lengths_rise(sizes, wish) { succeeds == some_knot_fits(sizes, wish) }
-  claim if succeeds { is_candidate(sizes, wish, result.leads, result.bights) }
+  claim if lengths_rise(sizes, wish) { succeeds == some_knot_has_room_and_cord(sizes, wish) }
+  claim if succeeds {
+    knot_has_room_and_cord(sizes, wish, result.leads, result.bights)
+  }
 
-  // It only refuses if nothing would fit, and nothing that would fit is fuller than its answer.
+  // It only refuses if no knot has room and cord, and none that has is fuller than its answer.
   claim every leads: Int {
     every bights: Int {
-      if lengths_rise(sizes, wish) and is_candidate(sizes, wish, leads, bights) {
+      if lengths_rise(sizes, wish) and knot_has_room_and_cord(sizes, wish, leads, bights) {
         succeeds and (leads - 1) * bights <= (result.leads - 1) * result.bights
       }
     }
   }
 
-  // Nothing that would fit is just as full with fewer leads.
+  // No knot that has room and cord is just as full with fewer leads.
   claim every leads: Int {
     every bights: Int {
       if lengths_rise(sizes, wish)
           and succeeds
-          and is_candidate(sizes, wish, leads, bights)
+          and knot_has_room_and_cord(sizes, wish, leads, bights)
           and leads < result.leads {
         (leads - 1) * bights < (result.leads - 1) * result.bights
       }
@@ -93,7 +103,7 @@ pub fn choose(sizes: Measurements, wish: Wish) -> Knot {
   claim if lengths_rise(sizes, wish) and fails Refusal.too_short(length) {
     any leads: Int {
       any bights: Int {
-        fits(sizes, wish, leads, bights) and cut.metres(sizes, leads, bights) == length
+        knot_has_room(sizes, wish, leads, bights) and cut.metres(sizes, leads, bights) == length
       }
     }
   }
@@ -102,7 +112,7 @@ pub fn choose(sizes: Measurements, wish: Wish) -> Knot {
     every bights: Int {
       if lengths_rise(sizes, wish)
           and fails Refusal.too_short(length)
-          and fits(sizes, wish, leads, bights) {
+          and knot_has_room(sizes, wish, leads, bights) {
         length <= cut.metres(sizes, leads, bights)
       }
     }
@@ -111,7 +121,7 @@ pub fn choose(sizes: Measurements, wish: Wish) -> Knot {
   // If he comes back with that much cord he gets a knot, and with any less he doesn't.
   claim every have: Hank {
     if lengths_rise(sizes, wish) and fails Refusal.too_short(length) {
-      some_knot_fits(sizes, Wish { ..wish, have }) == cut.is_enough(have, length)
+      some_knot_has_room_and_cord(sizes, Wish { ..wish, have }) == cut.is_enough(have, length)
     }
   }
 
@@ -132,10 +142,10 @@ pub fn most_plies(sizes: Measurements, wish: Wish) -> Plies? {
   claim never panics
   claim terminates
 
-  // That many fit, and so do fewer, but no more do.
+  // That many have room and cord, and so do fewer, but no more do.
   claim if (every plies: Plies { lengths_rise(Measurements { ..sizes, plies }, wish) }) {
     every plies: Plies {
-      some_knot_fits(Measurements { ..sizes, plies }, wish)
+      some_knot_has_room_and_cord(Measurements { ..sizes, plies }, wish)
         == (result is some(most) and plies <= most)
     }
   }
@@ -147,7 +157,7 @@ pub fn most_plies(sizes: Measurements, wish: Wish) -> Plies? {
     (leads, bights) = fewest_counts(plied, wish) else continue
     proof fewest_is_shortest(plied, wish, leads, bights)
     if has_enough(plied, wish, leads, bights) {
-      proof fewer_plies_fit(plied, wish)
+      proof fewer_plies_have_room_and_cord(plied, wish)
       return plies
     }
   }
@@ -163,12 +173,12 @@ pub fn has_room_for_a_knot(sizes: Measurements, wish: Wish) -> Bool {
   fewest_counts(sizes, wish) is not none
 }
 
-// No knot that fits has fewer leads or fewer bights than this one, so none takes less cord.
+// No knot with room has fewer leads or fewer bights than this one, so none takes less cord.
 fn fewest_counts(sizes: Measurements, wish: Wish) -> (Leads, Bights)? {
-  claim if result is some(counts) { fits(sizes, wish, counts.0, counts.1) }
+  claim if result is some(counts) { knot_has_room(sizes, wish, counts.0, counts.1) }
   claim every leads: Int {
     every bights: Int {
-      if fits(sizes, wish, leads, bights) {
+      if knot_has_room(sizes, wish, leads, bights) {
         result is some(counts) and counts.0 <= leads and counts.1 <= bights
       }
     }
@@ -176,7 +186,7 @@ fn fewest_counts(sizes: Measurements, wish: Wish) -> (Leads, Bights)? {
 
   for leads in (wish.leads else min_leads)..(wish.leads else max_count) + 1 {
     invariant every tried in min_leads..leads {
-      every bights: Int { not fits(sizes, wish, tried, bights) }
+      every bights: Int { not knot_has_room(sizes, wish, tried, bights) }
     }
 
     // If both counts are free, the very first pair has no common factor. So only one ever goes up.
@@ -201,10 +211,10 @@ fn fewest_counts(sizes: Measurements, wish: Wish) -> (Leads, Bights)? {
 }
 
 fn fullest_counts(sizes: Measurements, wish: Wish) -> (Leads, Bights)? {
-  claim if result is some(counts) { is_candidate(sizes, wish, counts.0, counts.1) }
+  claim if result is some(counts) { knot_has_room_and_cord(sizes, wish, counts.0, counts.1) }
   claim every leads: Int {
     every bights: Int {
-      if lengths_rise(sizes, wish) and is_candidate(sizes, wish, leads, bights) {
+      if lengths_rise(sizes, wish) and knot_has_room_and_cord(sizes, wish, leads, bights) {
         result is some(counts)
           and (leads - 1) * bights <= (counts.0 - 1) * counts.1
           and (leads >= counts.0 or (leads - 1) * bights < (counts.0 - 1) * counts.1)
@@ -216,14 +226,15 @@ fn fullest_counts(sizes: Measurements, wish: Wish) -> (Leads, Bights)? {
   var best: (Leads, Bights)? = none, most_crossings = 0
   for leads in (wish.leads else min_leads)..(wish.leads else max_count) + 1 {
     invariant if best is some(counts) {
-      is_candidate(sizes, wish, counts.0, counts.1) and most_crossings == (counts.0 - 1) * counts.1
+      knot_has_room_and_cord(sizes, wish, counts.0, counts.1)
+        and most_crossings == (counts.0 - 1) * counts.1
     } else {
       most_crossings == 0
     }
 
     invariant every tried in min_leads..leads {
       every bights: Int {
-        if lengths_rise(sizes, wish) and is_candidate(sizes, wish, tried, bights) {
+        if lengths_rise(sizes, wish) and knot_has_room_and_cord(sizes, wish, tried, bights) {
           (tried - 1) * bights <= most_crossings
         }
       }
@@ -232,7 +243,7 @@ fn fullest_counts(sizes: Measurements, wish: Wish) -> (Leads, Bights)? {
     invariant if best is some(counts) {
       every tried in min_leads..counts.0 {
         every bights: Int {
-          if lengths_rise(sizes, wish) and is_candidate(sizes, wish, tried, bights) {
+          if lengths_rise(sizes, wish) and knot_has_room_and_cord(sizes, wish, tried, bights) {
             (tried - 1) * bights < most_crossings
           }
         }
@@ -334,11 +345,11 @@ proof fn more_strands_need_more(sizes: Measurements, wish: Wish, leads: Leads, b
   }
 }
 
-// Of the knots that fit, the one with the fewest leads and bights takes the least cord.
+// Of the knots that have room, the one with the fewest leads and bights takes the least cord.
 proof fn fewest_is_shortest(sizes: Measurements, wish: Wish, leads: Leads, bights: Bights) {
   claim every more_leads in leads..=max_count {
     every more_bights in bights..=max_count {
-      if cut.smaller_takes_no_more(sizes) and fits(sizes, wish, more_leads, more_bights) {
+      if cut.smaller_takes_no_more(sizes) and knot_has_room(sizes, wish, more_leads, more_bights) {
         cut.metres(sizes, leads, bights) <= cut.metres(sizes, more_leads, more_bights)
       }
     }
@@ -348,14 +359,14 @@ proof fn fewest_is_shortest(sizes: Measurements, wish: Wish, leads: Leads, bight
 }
 
 // Whichever knot has room and cord for some plies has them for fewer.
-proof fn fewer_plies_fit(sizes: Measurements, wish: Wish) {
+proof fn fewer_plies_have_room_and_cord(sizes: Measurements, wish: Wish) {
   claim every plies: Plies {
     every leads: Int {
       every bights: Int {
         if lengths_rise(sizes, wish)
             and plies < sizes.plies
-            and is_candidate(sizes, wish, leads, bights) {
-          is_candidate(Measurements { ..sizes, plies }, wish, leads, bights)
+            and knot_has_room_and_cord(sizes, wish, leads, bights) {
+          knot_has_room_and_cord(Measurements { ..sizes, plies }, wish, leads, bights)
         }
       }
     }
