@@ -1,5 +1,7 @@
 // Which changes would get the sailor past a refusal. Each is judged alone, with his other options
 // as they are, and on room alone, whatever length of cord he has.
+part proofs/advice
+
 import ./design {
   Wish, knot_has_room, has_room_for_a_knot, some_knot_has_room_and_cord, some_knot_has_room,
 }
@@ -45,47 +47,4 @@ pub fn longer_cord_allows_more(sizes: Measurements, wish: Wish, plies: Plies) ->
   if plies == max_plies { return false }
   proof fewer_plies_have_room(sizes, wish, plies + 1)
   has_room_for_a_knot(Measurements { ..sizes, plies: plies + 1 }, wish)
-}
-
-proof fn thinnest_cord_is_best(sizes: Measurements, wish: Wish) {
-  claim every cord: Length {
-    every leads: Int {
-      every bights: Int {
-        if knot_has_room(Measurements { ..sizes, cord }, wish, leads, bights) {
-          knot_has_room(Measurements { ..sizes, cord: min_length }, wish, leads, bights)
-        }
-      }
-    }
-  } by {
-    fit.thinnest_cord_is_clear(Measurements { ..sizes, cord }, leads, bights)
-  }
-}
-
-proof fn widest_band_is_best(sizes: Measurements, wish: Wish) {
-  claim every width: Length {
-    every leads: Int {
-      every bights: Int {
-        if knot_has_room(Measurements { ..sizes, width }, wish, leads, bights) {
-          knot_has_room(Measurements { ..sizes, width: max_length }, wish, leads, bights)
-        }
-      }
-    }
-  } by {
-    fit.wider_band_is_clear(Measurements { ..sizes, width }, max_length, leads, bights)
-  }
-}
-
-proof fn fewer_plies_have_room(sizes: Measurements, wish: Wish, plies: Plies) {
-  claim every more: Plies {
-    every leads: Int {
-      every bights: Int {
-        if more > plies
-            and knot_has_room(Measurements { ..sizes, plies: more }, wish, leads, bights) {
-          knot_has_room(Measurements { ..sizes, plies }, wish, leads, bights)
-        }
-      }
-    }
-  } by {
-    fit.fewer_plies_are_clear(Measurements { ..sizes, plies: more }, plies, leads, bights)
-  }
 }

@@ -1,4 +1,6 @@
 // How much cord to cut for a knot, and whether the sailor has that much.
+part proofs/cut
+
 import math { pi }
 import ./fit { Measurements, Plies, millimetres, strands_are_clear }
 import ./knot { Bights, Leads, min_bights, min_leads }
@@ -34,21 +36,6 @@ pub spec fn smaller_takes_no_more(sizes: Measurements) -> Bool {
       }
     }
   }
-}
-
-pub proof fn compare_lengths(
-  sizes: Measurements,
-  leads: Leads,
-  bights: Bights,
-  plies: Plies,
-  fewer_leads: Leads,
-  fewer_bights: Bights,
-) {
-  require smaller_takes_no_more(sizes), strands_are_clear(sizes, leads, bights)
-  require plies <= sizes.plies, fewer_leads <= leads, fewer_bights <= bights
-
-  claim metres(Measurements { ..sizes, plies }, fewer_leads, fewer_bights)
-    <= metres(sizes, leads, bights)
 }
 
 // A length to cut, as the sailor reads it.

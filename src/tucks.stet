@@ -1,4 +1,6 @@
 // What the working end has to do on each pass, given only the cord that's been laid so far.
+part proofs/tucks
+
 import ./knot { Knot, Side, crossed_pass_is_there, only_two_passes_meet }
 
 // The working end goes over or under one strand, this many steps into its pass.
@@ -68,9 +70,4 @@ pub fn runs(tucks: [Tuck]) -> List<Run> {
   proof flat_map_same(found, run => spelled_out(run), groups, alike => alike.map(tuck => tuck.side))
   proof grouping_keeps_sides(tucks)
   found
-}
-
-proof fn grouping_keeps_sides(tucks: [Tuck]) {
-  claim tucks.chunks_by(tuck => tuck.side).flat_map(alike => alike.map(tuck => tuck.side))
-    == tucks.map(tuck => tuck.side)
 }

@@ -1,6 +1,83 @@
 // The inequalities behind the claims about room.
 part of fit
 
+// Taking away leads or bights never makes a weave too tight.
+pub proof fn fewer_strands_are_clear(
+  sizes: Measurements,
+  leads: Int,
+  bights: Int,
+  more_leads: Int,
+  more_bights: Int,
+) {
+  require 1 <= leads <= more_leads, 0 <= bights <= more_bights
+  require strands_are_clear(sizes, more_leads, more_bights)
+
+  claim strands_are_clear(sizes, leads, bights) by { cases sizes.plies }
+
+  squares_keep_order(bights, more_bights, sizes.cord.units * 2 * sizes.span())
+  squares_keep_order(leads - 1, more_leads - 1, sizes.cord.units * sizes.girth())
+}
+
+// Nor does taking away plies, even though one ply has limits of its own.
+pub proof fn fewer_plies_are_clear(sizes: Measurements, plies: Plies, leads: Int, bights: Int) {
+  require plies < sizes.plies, strands_are_clear(sizes, leads, bights)
+
+  claim strands_are_clear(Measurements { ..sizes, plies }, leads, bights)
+
+  fewer = Measurements { ..sizes, plies }
+  gap = sizes.plies + 1
+  along = sizes.cord.units * bights * 2 * fewer.span()
+  across = sizes.cord.units * (leads - 1) * sizes.girth()
+  clear_strands_are_few(sizes, leads, bights)
+  wider_span_is_clear(
+    gap * gap,
+    sizes.cord.units * bights * 2,
+    across,
+    sizes.girth() * 2,
+    sizes.span(),
+    fewer.span(),
+  )
+  smaller_gap_needs_less(plies + 1, gap, along, across)
+}
+
+// Nor does widening the band.
+pub proof fn wider_band_is_clear(sizes: Measurements, width: Length, leads: Int, bights: Int) {
+  require width >= sizes.width, strands_are_clear(sizes, leads, bights)
+
+  claim strands_are_clear(Measurements { ..sizes, width }, leads, bights) by { cases sizes.plies }
+
+  wider_span_is_clear(
+    gap_squared(sizes.plies),
+    sizes.cord.units * bights * 2,
+    sizes.cord.units * (leads - 1) * sizes.girth(),
+    sizes.girth() * 2,
+    sizes.span(),
+    Measurements { ..sizes, width }.span(),
+  )
+}
+
+// Nor does changing to the thinnest cord, even though its way round the handle is shorter.
+pub proof fn thinnest_cord_is_clear(sizes: Measurements, leads: Leads, bights: Bights) {
+  require strands_are_clear(sizes, leads, bights)
+
+  claim strands_are_clear(Measurements { ..sizes, cord: min_length }, leads, bights)
+
+  thinnest = Measurements { ..sizes, cord: min_length }
+
+  // Counted in thicknesses, the way round is no shorter, even once it's rounded down.
+  prove sizes.girth() <= sizes.cord.units * thinnest.girth()
+  more_thicknesses_are_clear(
+    gap_squared(sizes.plies),
+    sizes.cord.units,
+    bights,
+    leads - 1,
+    sizes.girth(),
+    2 * sizes.span(),
+    thinnest.girth(),
+    2 * thinnest.span(),
+  )
+}
+
 proof fn squares_keep_order(small: Int, large: Int, factor: Int) {
   require 0 <= small <= large, factor >= 0
 
