@@ -3,12 +3,12 @@
 import cli
 import io
 import system
-import ./advice
 import ./cut { Hank }
-import ./design { Refusal, Wish }
+import ./design { Wish }
 import ./fit { Length, Measurements, Plies }
 import ./knot { Bights, Knot, Leads }
 import ./picture
+import ./refusal
 import ./sheet
 
 type PliesWanted = exactly(Plies) | most
@@ -58,42 +58,6 @@ fn Options.measurements(self, wish: Wish) -> Measurements {
   }
 
   Measurements { ..one_ply, plies }
-}
-
-fn explain(refusal: Refusal, sizes: Measurements, wish: Wish) -> Text {
-  match refusal {
-    :needs_cords(cords) =>
-      "the leads and bights share a factor of {cords}, so that knot takes {cords} cords, not one"
-    :too_short(length) => "too short: the shortest knot that fits takes {cut.text(length)} of cord"
-      + plies_advice(sizes, wish)
-    :too_tight => too_tight_message(sizes, wish) + plies_advice(sizes, wish)
-  }
-}
-
-fn too_tight_message(sizes: Measurements, wish: Wish) -> Text {
-  thinner_helps = advice.thinner_cord_helps(sizes, wish)
-  if advice.other_counts_help(sizes) {
-    or_thinner = if thinner_helps { ", or a thinner cord" } else { "" }
-    return "too tight for this cord. Try other leads or bights{or_thinner}"
-  }
-
-  what_to_try = match (thinner_helps, advice.wider_band_helps(sizes, wish)) {
-    (true, true) => ". Try a thinner cord or a wider band"
-    (true, false) => ". Try a thinner cord"
-    (false, true) => ". Try a wider band"
-    (false, false) => ""
-  }
-
-  "too tight: no braid of this cord fits{what_to_try}"
-}
-
-// Ends a refusal for want of room or cord. Any plies that fit are fewer than were asked for.
-// Only those that there's enough cord for count, since asking for that number has to work.
-fn plies_advice(sizes: Measurements, wish: Wish) -> Text {
-  most = design.most_plies(sizes, wish) else return ""
-  limit = ". At most {most.with_noun("ply fits", "plies fit")}"
-  is_cord_the_limit = advice.longer_cord_allows_more(sizes, wish, most)
-  if is_cord_the_limit { "{limit} with the cord that you have" } else { limit }
 }
 
 fn write_design(sizes: Measurements, knot: Knot, svg: Path?) {
@@ -149,8 +113,8 @@ fn main() -> u8 {
   options = cli.read<Options>("collar") catch e { return cli.report(e) }
   wish = Wish { leads: options.leads, bights: options.bights, have: options.have }
   sizes = options.measurements(wish)
-  knot = design.choose(sizes, wish) catch refusal {
-    return io.report(1, "collar: {system.unquoted_line(explain(refusal, sizes, wish))}")
+  knot = design.choose(sizes, wish) catch reason {
+    return io.report(1, "collar: {system.unquoted_line(refusal.explain(reason, sizes, wish))}")
   }
 
   write_design(sizes, knot, options.svg?.path()) catch e { return io.report(3, "collar: {e}") }
