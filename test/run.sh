@@ -38,11 +38,15 @@ expect_text out '--plies'
 expect_text out '1 to 5, or most'
 expect_text out '--have METRES'
 
-# The picture of one ply is byte for byte what it was before there were plies, apart from the
-# caption's last line and the page's height, which makes room for it.
+# The Python scripts measure the knot, but not how it looks: its twists, shades and most colours.
+# These sums pin two whole pictures, so that none of that changes by accident. If you mean to change
+# it, look at the new pictures before you put their sums here.
 expect_exit 0 "$PROGRAM" -d 32 -w 40 -c 4 --plies 1 --svg knot.svg
-sed '/>Not a template/d; s/482"/464"/' knot.svg | cksum > sum
-expect_text sum '3489960930 14187'
+cksum < knot.svg > sum
+expect_text sum '1671871823 14263'
+expect_exit 0 "$PROGRAM" -d 32 -w 40 -c 4 --plies 3 --svg knot.svg
+cksum < knot.svg > sum
+expect_text sum '3639215680 13950'
 
 # The largest handle in the finest cord. Its sheet is too long to wait for, so this reads the top.
 "$PROGRAM" -d 100000 -w 100000 -c 0.001 --leads 3 --bights 157079633 2> err | head -n 14 > out
