@@ -2,7 +2,7 @@
 //
 // All the passes that run one way have the same shape, so each shape is defined once. Every pass is
 // drawn whole, and then again in just the cells where it lies on top.
-part picture_plies
+part picture_one_ply, picture_plies
 
 import markup
 import ./fit { Measurements, Plies }
@@ -13,7 +13,6 @@ import ./strand { Place, Strand }
 // The picture is scaled so that the cord is always this thick, which leaves room for the labels.
 const thickness = 26.0
 
-const pin_radius = 4.0
 const side_margin = 40.0
 const top_margin = 125.0
 const bottom_margin = 123.0
@@ -24,8 +23,28 @@ const twist_gap = 11.0
 const max_twists_per_step = 100
 
 // The origin is the middle of the cord above T1. `width` is the band's, and `height` reaches the
-// middle of the lowest cord. There's a `strand` if the knot has several plies.
-data Layout { knot: Knot, width: F64, height: F64, strand: Strand? }
+// middle of the lowest cord.
+data Layout { knot: Knot, width: F64, height: F64 }
+
+// All that's drawn one way for one ply, and another way for several.
+trait Weave {
+  // The shading along a pass, which `cord` refers to.
+  gradient(self, pass: Int) -> Html
+
+  cords(self, pass: Int) -> Html
+
+  // A path with a cell round each crossing where the pass is on top. The cells of all the crossings
+  // tile the band, so each holds the whole of its own overlap and none of another's, at any slant.
+  over_cells(self, pass: Int) -> Text
+
+  crossing_y(self, pass: Int, step: Int) -> F64
+
+  // The pin inside the bight where a pass starts, if pins are shown.
+  pin(self, pass: Int, x: Str) -> Html
+
+  // This is added to the end of a line of the caption.
+  caption_note(self) -> Str
+}
 
 pub fn draw(sizes: Measurements, knot: Knot) -> Text {
   scale = thickness / F64(sizes.cord.units)
@@ -33,16 +52,23 @@ pub fn draw(sizes: Measurements, knot: Knot) -> Text {
     knot,
     width: F64(sizes.girth()) * scale,
     height: F64(sizes.width.units - sizes.cord.units) * scale,
-    strand: if sizes.plies == 1 { none } else { Strand.new(sizes, knot, thickness) },
   }
 
+  if sizes.plies == 1 {
+    page(sizes, layout, OnePly { layout })
+  } else {
+    page(sizes, layout, SeveralPlies { layout, strand: Strand.new(sizes, knot, thickness) })
+  }
+}
+
+fn page(sizes: Measurements, layout: Layout, weave: any Weave) -> Text {
+  knot = layout.knot
   left = layout.x(-0.5)
   middle = left + layout.width / 2.0
   page_width = max(layout.width, caption_width) + 2.0 * side_margin
   page_height = top_margin + layout.height + bottom_margin
   page_left = middle - page_width / 2.0
   title = sheet.title(knot, sizes.plies)
-  about_plies = if sizes.plies == 1 { "" } else { " {first_ply_caption}" }
   svg: Html = """
     <svg xmlns="http://www.w3.org/2000/svg"
       viewBox="{pair(page_left, -top_margin)} {pair(page_width, page_height)}"
@@ -52,8 +78,8 @@ pub fn draw(sizes: Measurements, knot: Knot) -> Text {
     <rect id="handle" x="{number(left)}" y="{-thickness}"
       width="{number(layout.width)}" height="{number(layout.height + 2.0 * thickness)}"/>
     <clipPath id="band"><use href="#handle"/></clipPath>
-    {layout.shape(0)}
-    {layout.shape(1)}
+    {layout.shape(weave, 0)}
+    {layout.shape(weave, 1)}
     </defs>
     <rect x="{number(page_left)}" y="{-top_margin}"
       width="{number(page_width)}" height="{number(page_height)}" fill="#faf6ec"/>
@@ -61,14 +87,14 @@ pub fn draw(sizes: Measurements, knot: Knot) -> Text {
     <g id="cord" clip-path="url(#band)">
     {layout.layer("whole")}{layout.layer("overs")}</g>
     <g id="pins">
-    {List.filled_by(knot.passes(), pass => layout.start_pin(pass))}</g>
+    {List.filled_by(knot.passes(), pass => layout.start_pin(weave, pass))}</g>
     <g id="numbers" font-size="11" font-weight="bold">
-    {List.filled_by(knot.passes(), pass => layout.pass_number(pass))}</g>
+    {List.filled_by(knot.passes(), pass => layout.pass_number(weave, pass))}</g>
     <g transform="translate({number(middle)})">
     <text y="-88" font-size="22" font-weight="bold">{title}</text>
     <text y="-66">{sheet.subtitle(sizes)}</text>
     <text y="{number(layout.height + 72.0)}">Start at T1 and work to the right. Each pass is numbered near its start.</text>
-    <text y="{number(layout.height + 90.0)}">The right edge joins the left.{about_plies}</text>
+    <text y="{number(layout.height + 90.0)}">The right edge joins the left.{weave.caption_note()}</text>
     <text y="{number(layout.height + 108.0)}">Not a template: set the pins by the sheet's distances.</text>
     </g>
     </svg>
@@ -78,23 +104,6 @@ pub fn draw(sizes: Measurements, knot: Knot) -> Text {
 }
 
 fn Layout.x(self, column: F64) -> F64 { column * @width / F64(2 * @knot.bights) }
-
-fn Layout.row_gap(self) -> F64 { @height / F64(@knot.leads - 1) }
-
-// The height of a pass after some steps. It's straight between its first and last crossings, and
-// levels off in a parabola to go round each pin.
-fn Layout.y(self, pass: Int, steps: F64) -> F64 {
-  steps_left = F64(@knot.leads) - steps
-  travelled = if steps < 1.0 {
-    @row_gap() * steps * steps / 2.0
-  } else if steps_left < 1.0 {
-    @height - @row_gap() * steps_left * steps_left / 2.0
-  } else {
-    @row_gap() * (steps - 0.5)
-  }
-
-  @facing(pass, travelled)
-}
 
 // The height at some distance across the band from the edge where a pass starts.
 fn Layout.facing(self, pass: Int, travelled: F64) -> F64 {
@@ -106,18 +115,14 @@ fn shape_name(pass: Int) -> Literal {
 }
 
 // Defines the shape of the passes that run the same way as this one, starting at column 0.
-fn Layout.shape(self, pass: Int) -> Html {
-  if @strand is some(strand) { return @plied_shape(strand, pass) }
-
+fn Layout.shape(self, weave: any Weave, pass: Int) -> Html {
   name = shape_name(pass)
   """
-    <linearGradient id="{name}-shade" gradientUnits="userSpaceOnUse" x2="{@x(F64(@knot.leads))}">
-    {List.filled_by(@knot.leads + 1, step => @shade(pass, step, F64(step)))}
-    </linearGradient>
+    {weave.gradient(pass)}
     <g id="{name}-whole" fill="none">
-    {cord(pass, @centre_line(pass), @twists(pass))}
+    {weave.cords(pass)}
     </g>
-    <clipPath id="{name}-cells"><path d="{@over_cells(pass)}"/></clipPath>
+    <clipPath id="{name}-cells"><path d="{weave.over_cells(pass)}"/></clipPath>
     <g id="{name}-overs" clip-path="url(#{name}-cells)"><use href="#{name}-whole"/></g>
     """
 }
@@ -141,28 +146,6 @@ fn Layout.shade(self, pass: Int, step: Int, steps_along: F64) -> Html {
     """
 }
 
-fn Layout.centre_line(self, pass: Int) -> Text {
-  last = F64(@knot.leads)
-  start_y = @y(pass, 0.0)
-  end_y = @y(pass, last)
-  "M{pair(0.0, start_y)} Q{pair(@x(0.5), start_y)} {pair(@x(1.0), @y(pass, 1.0))} "
-    + "L{pair(@x(last - 1.0), @y(pass, last - 1.0))} "
-    + "Q{pair(@x(last - 0.5), end_y)} {pair(@x(last), end_y)}"
-}
-
-// Slanting marks along a pass, like the lay of a rope.
-fn Layout.twists(self, pass: Int) -> Text {
-  per_step = twists_per_step(@x(1.0).hypot(@row_gap()))
-  var path = ""
-  for mark in 0..per_step * @knot.leads {
-    steps = (F64(mark) + 0.5) / F64(per_step)
-    y = @y(pass, steps)
-    path.add(twist(@x(steps), y, (@y(pass, steps + 0.001) - y).atan2(@x(0.001))))
-  }
-
-  path
-}
-
 fn twists_per_step(length: F64) -> Int {
   (length / twist_gap).to_int_clamped(1, max_twists_per_step)
 }
@@ -172,20 +155,6 @@ fn twist(x: F64, y: F64, heading: F64) -> Text {
   reach = (thickness / 2.0 - 1.5) / slant.sin()
   (dx, dy) = (reach * (heading + slant).cos(), reach * (heading + slant).sin())
   "M{pair(x - dx, y - dy)} L{pair(x + dx, y + dy)} "
-}
-
-// A diamond round each crossing where the pass is on top. The diamonds of all the crossings tile
-// the band, so each holds the whole of its own overlap and none of another's, at any slant.
-fn Layout.over_cells(self, pass: Int) -> Text {
-  var path = ""
-  for step in 1..@knot.leads {
-    if @knot.side(pass, step) == :under { continue }
-    (x, y) = (@x(F64(step)), @y(pass, F64(step)))
-    path.add("M{pair(x - @x(1.0), y)} L{pair(x, y - @row_gap())} ")
-    path.add("L{pair(x + @x(1.0), y)} L{pair(x, y + @row_gap())} Z")
-  }
-
-  path
 }
 
 fn Layout.first_over(self, pass: Int) -> Int {
@@ -212,46 +181,26 @@ fn Layout.layer(self, part_name: Literal) -> List<Html> {
   placed
 }
 
-// The pin inside the bight where a pass starts, with its name in the margin. Several plies have
-// just the name, since the pins come out after the first.
-fn Layout.start_pin(self, pass: Int) -> Html {
+// The pin where a pass starts, with its name in the margin.
+fn Layout.start_pin(self, weave: any Weave, pass: Int) -> Html {
   pin = @knot.start_pin(pass)
   x = number(@x(F64(@knot.point(pass, 0).column)))
-  inset = @pin_inset()
-  (pin_y, name_y) = match pin.edge {
-    :top => (inset, -thickness - 8.0)
-    :bottom => (@height - inset, @height + thickness + 17.0)
+  name_y = match pin.edge {
+    :top => -thickness - 8.0
+    :bottom => @height + thickness + 17.0
   }
 
-  name: Html = """
-    <text x="{x}" y="{number(name_y)}">{sheet.pin_name(pin)}</text>
-
-    """
-  if @strand is not none { return name }
-
   """
-    <circle cx="{x}" cy="{number(pin_y)}" r="{pin_radius}" fill="#d9412b" stroke="#faf6ec"/>
-    {name}
-    """
-}
+    {weave.pin(pass, x)}<text x="{x}" y="{number(name_y)}">{sheet.pin_name(pin)}</text>
 
-// How far a pin is from the tip of its bight. If the parabola bends more sharply there than cord
-// round a pin would, the pin rests further in, where it touches both legs.
-fn Layout.pin_inset(self) -> F64 {
-  reach = thickness / 2.0 + pin_radius
-  tip_radius = @x(1.0).powi(2) / @row_gap()
-  if tip_radius >= reach { reach } else { (reach.powi(2) / tip_radius + tip_radius) / 2.0 }
+    """
 }
 
 // A pass's number goes on the first crossing where it's on top.
-fn Layout.pass_number(self, pass: Int) -> Html {
+fn Layout.pass_number(self, weave: any Weave, pass: Int) -> Html {
   step = @first_over(pass)
   x = number(@x(F64(@knot.point(pass, step).column)))
-  y = match @strand {
-    some(strand) => @facing(pass, @plied_row(strand, step))
-    none => @y(pass, F64(step))
-  }
-
+  y = weave.crossing_y(pass, step)
   """
     <circle cx="{x}" cy="{number(y)}" r="10" fill="#faf6ec" fill-opacity="0.9"/>
     <text x="{x}" y="{number(y)}" dy="4">{pass + 1}</text>
