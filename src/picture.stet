@@ -15,8 +15,12 @@ const thickness = 26.0
 
 const side_margin = 40.0
 const top_margin = 125.0
-const bottom_margin = 123.0
 const caption_width = 480.0
+
+// These are measured to the baselines of the caption. The pins' names go in the gap above it.
+const gap_above_caption = 72.0
+const caption_line_gap = 18.0
+const gap_below_caption = 15.0
 
 // A twist is drawn at about this interval, unless a step is so long that they couldn't be seen.
 const twist_gap = 11.0
@@ -62,10 +66,17 @@ pub fn draw(sizes: Measurements, knot: Knot) -> Text {
 }
 
 fn page(sizes: Measurements, layout: Layout, weave: any Weave) -> Text {
+  caption: List<Html> = [
+    "Start at T1 and work to the right. Each pass is numbered near its start.",
+    "The right edge joins the left.{weave.caption_note()}",
+    "Not a template: set the pins by the sheet's distances.",
+  ]
+
   knot = layout.knot
   left = layout.x(-0.5)
   middle = left + layout.width / 2.0
   page_width = max(layout.width, caption_width) + 2.0 * side_margin
+  bottom_margin = caption_baseline(caption.size - 1) + gap_below_caption
   page_height = top_margin + layout.height + bottom_margin
   page_left = middle - page_width / 2.0
   title = sheet.title(knot, sizes.plies)
@@ -93,10 +104,7 @@ fn page(sizes: Measurements, layout: Layout, weave: any Weave) -> Text {
     <g transform="translate({number(middle)})">
     <text y="-88" font-size="22" font-weight="bold">{title}</text>
     <text y="-66">{sheet.subtitle(sizes)}</text>
-    <text y="{number(layout.height + 72.0)}">Start at T1 and work to the right. Each pass is numbered near its start.</text>
-    <text y="{number(layout.height + 90.0)}">The right edge joins the left.{weave.caption_note()}</text>
-    <text y="{number(layout.height + 108.0)}">Not a template: set the pins by the sheet's distances.</text>
-    </g>
+    {List.filled_by(caption.size, line => layout.caption_line(line, caption[line]))}</g>
     </svg>
 
     """
@@ -204,6 +212,16 @@ fn Layout.pass_number(self, weave: any Weave, pass: Int) -> Html {
   """
     <circle cx="{x}" cy="{number(y)}" r="10" fill="#faf6ec" fill-opacity="0.9"/>
     <text x="{x}" y="{number(y)}" dy="4">{pass + 1}</text>
+
+    """
+}
+
+// How far below the layout's height a line of the caption is. Lines count from 0.
+fn caption_baseline(line: Int) -> F64 { gap_above_caption + F64(line) * caption_line_gap }
+
+fn Layout.caption_line(self, line: Int, words: Html) -> Html {
+  """
+    <text y="{number(@height + caption_baseline(line))}">{words}</text>
 
     """
 }
