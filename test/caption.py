@@ -1,8 +1,6 @@
 #!/usr/bin/env python3
 """Checks that every picture's caption sends the sailor to the sheet, and has room on the page."""
-import os
-import subprocess
-from xml.etree import ElementTree
+from collar import attributes, run
 
 WARNING = "Not a template: set the pins by the sheet's distances."
 
@@ -11,13 +9,11 @@ ASCENT, DESCENT, AVERAGE_ADVANCE = 1.0, 0.3, 0.56
 
 
 def check(options):
-    print(options, flush=True)  # If a check fails, the last line says for which knot.
-    subprocess.check_output([os.environ["PROGRAM"], *options.split(), "--svg", "knot.svg"])
-    root = ElementTree.parse("knot.svg").getroot()
-    by_id = {node.get("id"): node for node in root.iter()}
+    _, picture = run(options)
+    root = picture.root
     size = float(root.get("font-size"))
     left, top, width, height = page = [float(word) for word in root.get("viewBox").split()]
-    assert [float(root.find("{*}rect").get(name)) for name in ("x", "y", "width", "height")] == page
+    assert attributes(root.find("{*}rect"), "x", "y", "width", "height") == page
 
     # The words are painted last, with the title above the band and the caption below it.
     words = root[-1]
@@ -26,9 +22,10 @@ def check(options):
     assert caption[-1].text == WARNING, caption[-1].text
 
     # Each line is below all that comes before it.
+    pin_names = picture.by_id["pins"].findall("{*}text")
     lowest = max(
-        float(by_id["handle"].get("y")) + float(by_id["handle"].get("height")),
-        *(float(name.get("y")) + DESCENT * size for name in by_id["pins"].findall("{*}text")),
+        picture.handle.top + picture.handle.height,
+        *(float(name.get("y")) + DESCENT * size for name in pin_names),
     )
     for line in caption:
         assert float(line.get("y")) - ASCENT * size >= lowest, line.text

@@ -4,10 +4,8 @@
 It also measures the drawing against the sizes that were asked for.
 """
 import math
-import os
-import re
-import subprocess
-from xml.etree import ElementTree
+
+from collar import Svg, attributes, points, run
 
 # Coordinates have two decimal places, and a measurement may combine a few of them.
 ROUNDING = 0.025
@@ -15,15 +13,6 @@ ROUNDING = 0.025
 
 def is_close(a, b):
     return abs(a - b) <= ROUNDING
-
-
-def attributes(node, *names):
-    return [float(node.get(name)) for name in names]
-
-
-def points(path):
-    numbers = [float(word) for word in re.findall(r"-?[\d.]+", path)]
-    return list(zip(numbers[::2], numbers[1::2]))
 
 
 def curve(start, control, end, pieces=200):
@@ -41,12 +30,9 @@ def distance_to_piece(place, start, end):
     return math.dist(place, (start[0] + share * dx, start[1] + share * dy))
 
 
-class Picture:
+class Picture(Svg):
     def __init__(self, file):
-        self.root = ElementTree.parse(file).getroot()
-        self.by_id = {node.get("id"): node for node in self.root.iter()}
-        self.left = float(self.by_id["handle"].get("x"))
-        self.width = float(self.by_id["handle"].get("width"))
+        super().__init__(file)
 
         # The overs have to be painted last, exactly on top of their passes.
         placed = [(use.get("href")[1:], use.get("x"), use.get("stroke")) for use in self.by_id["cord"]]
@@ -64,7 +50,7 @@ class Picture:
         self.thickness = float(self.by_id["down-whole"][0].get("stroke-width"))
 
     def is_same_place(self, a, b):
-        return math.hypot(math.remainder(a[0] - b[0], self.width), a[1] - b[1]) < 0.5
+        return math.hypot(math.remainder(a[0] - b[0], self.handle.width), a[1] - b[1]) < 0.5
 
     def line(self, index):
         shape, xs = self.passes[index]
@@ -82,10 +68,6 @@ class Picture:
         centres = [(top[0] + xs[0], left[1]) for left, top in zip(corners[::4], corners[1::4])]
         return any(self.is_same_place(centre, place) for centre in centres)
 
-    def label(self, group, text):
-        [node] = [node for node in self.by_id[group] if node.text == text]
-        return float(node.get("x")), float(node.get("y"))
-
     def gap_to_cord(self, pin):
         """From a pin's edge to the nearest cord. It's negative if they overlap."""
         x, y, radius = attributes(pin, "cx", "cy", "r")
@@ -101,9 +83,9 @@ class Picture:
     def shows_all_of(self, index):
         line, xs = self.line(index), self.passes[index][1]
         return (
-            all(abs(a - b - self.width) < 0.5 for a, b in zip(xs, xs[1:]))
-            and xs[0] >= self.left
-            and xs[-1] + line[-1][0] - line[0][0] <= self.left + self.width
+            all(abs(a - b - self.handle.width) < 0.5 for a, b in zip(xs, xs[1:]))
+            and xs[0] >= self.handle.left
+            and xs[-1] + line[-1][0] - line[0][0] <= self.handle.left + self.handle.width
         )
 
 
@@ -112,7 +94,7 @@ def check_proportions(picture, diameter, width, cord, bights):
     assert is_close(picture.bottom - picture.top + picture.thickness, width * scale)
 
     # The way round the handle is rounded down, by less than 0.002 mm.
-    shortfall = math.pi * (diameter + cord) * scale - picture.width
+    shortfall = math.pi * (diameter + cord) * scale - picture.handle.width
     assert -ROUNDING <= shortfall <= 0.002 * scale + ROUNDING
 
     for index in (0, 1):
@@ -124,23 +106,23 @@ def check_proportions(picture, diameter, width, cord, bights):
 
         # The strands aren't too tight as they're drawn.
         sine = abs(last[1] - first[1]) / math.dist(first, last)
-        assert picture.width / bights * sine >= math.sqrt(3) * picture.thickness - ROUNDING
+        assert picture.handle.width / bights * sine >= math.sqrt(3) * picture.thickness - ROUNDING
 
 
 def check_nothing_is_cut_off(picture):
     assert picture.by_id["cord"].get("clip-path") == "url(#band)"
     assert picture.by_id["band"][0].get("href") == "#handle"
-    top, height = attributes(picture.by_id["handle"], "y", "height")
+    left, top, width, height = picture.handle
     assert top <= picture.top - picture.thickness / 2
     assert top + height >= picture.bottom + picture.thickness / 2
 
     (page_left, page_top), (page_width, page_height) = points(picture.root.get("viewBox"))
     names = [attributes(node, "x", "y") for node in picture.by_id["pins"][1::2]]
-    for x, y in [(picture.left, top), (picture.left + picture.width, top + height), *names]:
+    for x, y in [(left, top), (left + width, top + height), *names]:
         assert page_left < x < page_left + page_width and page_top < y < page_top + page_height
 
     for node in [*picture.by_id["pins"][1::2], *picture.by_id["numbers"][1::2]]:
-        assert picture.left < float(node.get("x")) < picture.left + picture.width, node.text
+        assert left < float(node.get("x")) < left + width, node.text
 
 
 def check_pins(picture, bights):
@@ -194,15 +176,10 @@ def check_overs_show(picture, index, leads):
 
 def check(diameter, width, cord, counts=""):
     options = f"-d {diameter} -w {width} -c {cord} {counts}"
-    print(options, flush=True)  # If a check fails, the last line says for which knot.
-    command = [os.environ["PROGRAM"], *options.split(), "--svg", "knot.svg"]
-    sheet = subprocess.check_output(command, text=True)
-    leads = int(re.search(r"(\d+) leads", sheet)[1])
-    bights = int(re.search(r"(\d+) bights", sheet)[1])
-    passes = re.findall(r"^Pass +\d+ +(\w+) +to (\w+) +(.*)", sheet, re.MULTILINE)
-    picture = Picture("knot.svg")
+    sheet, picture = run(options, Picture)
+    leads, bights, passes = sheet.leads, sheet.bights, sheet.passes
     assert len(picture.passes) == len(passes) > 0
-    assert set(sheet.splitlines()[:2]) <= {node.text for node in picture.root.findall(".//{*}text")}
+    assert set(sheet.headings) <= picture.texts
 
     check_proportions(picture, diameter, width, cord, bights)
     check_nothing_is_cut_off(picture)
@@ -230,8 +207,7 @@ def check(diameter, width, cord, counts=""):
                     drawn.append("over" if picture.is_on_top(index, place) else "under")
             laid.append((index, place))
 
-        runs = re.findall(r"(over|under) (\d+)", moves)
-        assert drawn == [side for side, count in runs for _ in range(int(count))], where
+        assert drawn == moves, where
 
 
 check(32, 40, 4)

@@ -5,19 +5,13 @@ It also measures the plies against the sizes that were asked for.
 """
 import bisect
 import math
-import os
 import re
-import subprocess
-from xml.etree import ElementTree
+
+from collar import Svg, points, run
 
 # Coordinates are rounded, and arcs are drawn as cubic curves, which are measured here in pieces.
 # This is under a hundredth of the cord's thickness.
 ROUNDING = 0.2
-
-
-def points(path):
-    numbers = [float(word) for word in re.findall(r"-?[\d.]+", path)]
-    return list(zip(numbers[::2], numbers[1::2]))
 
 
 def curve(*controls, pieces=48):
@@ -92,15 +86,11 @@ class Shape:
                 yield from ((x0 + (x1 - x0) * n / 53, y0 + (y1 - y0) * n / 53) for n in range(53))
 
 
-class Picture:
+class Picture(Svg):
     """A strand is a shape's name and the x at which it's placed."""
 
     def __init__(self, file):
-        self.root = ElementTree.parse(file).getroot()
-        self.by_id = {node.get("id"): node for node in self.root.iter()}
-        self.left, self.top, self.width, self.height = (
-            float(self.by_id["handle"].get(name)) for name in ("x", "y", "width", "height")
-        )
+        super().__init__(file)
         self.shapes = {name: Shape(self.by_id[f"{name}-whole"]) for name in ("down", "up")}
 
         # Each pass has its own colour, and has a strand for each turn that it's seen in.
@@ -131,17 +121,13 @@ class Picture:
         return sorted(found, key=last_coat, reverse=True)
 
     def in_view(self, x):
-        return self.left + (x - self.left) % self.width
-
-    def label(self, group, text):
-        [node] = [node for node in self.by_id[group] if node.text == text]
-        return float(node.get("x")), float(node.get("y"))
+        return self.handle.left + (x - self.handle.left) % self.handle.width
 
 
 def check_proportions(picture, diameter, width, cord, plies, bights):
     down, up = picture.shapes["down"], picture.shapes["up"]
     scale = down.thickness / cord
-    shortfall = math.pi * (diameter + cord) * scale - picture.width
+    shortfall = math.pi * (diameter + cord) * scale - picture.handle.width
     assert -ROUNDING <= shortfall <= 0.002 * scale + ROUNDING
 
     for shape, next_shape in (down, up), (up, down):
@@ -150,7 +136,7 @@ def check_proportions(picture, diameter, width, cord, plies, bights):
 
         top, bottom = min(y for _, y in shape.upper), max(y for _, y in shape.lower)
         assert abs(bottom - top - width * scale) <= ROUNDING
-        assert picture.top <= top and bottom <= picture.top + picture.height
+        assert picture.handle.top <= top and bottom <= picture.handle.top + picture.handle.height
 
         # Each ply touches the one above all the way, and goes on as the same ply in the next pass.
         for above, below in zip(shape.plies, shape.plies[1:]):
@@ -160,13 +146,14 @@ def check_proportions(picture, diameter, width, cord, plies, bights):
         assert [ply[-1][1] for ply in shape.plies] == [ply[0][1] for ply in next_shape.plies]
 
         sine = math.sin(math.atan(abs(shape.middle(1) - shape.middle(0))))
-        assert picture.width / bights * sine >= (plies + 1) * shape.thickness - ROUNDING
+        assert picture.handle.width / bights * sine >= (plies + 1) * shape.thickness - ROUNDING
 
 
 def check_weave(picture, passes, leads):
     """The middle of each crossing shows what the sheet says, and the labels are in their places."""
-    step = picture.width / len(passes)
-    for index, (start_pin, moves) in enumerate(passes):
+    handle = picture.handle
+    step = handle.width / len(passes)
+    for index, (start_pin, _, moves) in enumerate(passes):
         name, start = next(strand for strand, at in picture.pass_of.items() if at == index)
         drawn = []
         for along in (n * step for n in range(1, leads)):
@@ -175,22 +162,22 @@ def check_weave(picture, passes, leads):
             assert index in (over, under)
             if min(over, under) < index:
                 drawn.append("over" if over == index else "under")
-        runs = re.findall(r"(over|under) (\d+)", moves)
-        assert drawn == [side for side, count in runs for _ in range(int(count))], start_pin
+        assert drawn == moves, start_pin
 
         x, y = picture.label("pins", start_pin)
         assert abs(x - picture.in_view(start)) <= ROUNDING, start_pin
-        assert y < picture.top if name == "down" else y > picture.top + picture.height, start_pin
+        assert y < handle.top if name == "down" else y > handle.top + handle.height, start_pin
         numbered = picture.strands_at(*picture.label("numbers", str(index + 1)))[0]
         assert picture.pass_of[numbered] == index, start_pin
 
 
 def check_plies_go_together(picture, plies):
     """Wherever two strands overlap, the same one shows, out to the tips of their bights."""
+    handle = picture.handle
     seen = set()
     for name, start in picture.coats:
         for x, y in picture.shapes[name].places():
-            if picture.left < start + x < picture.left + picture.width:
+            if handle.left < start + x < handle.left + handle.width:
                 met = picture.strands_at(start + x, y, -ROUNDING)
                 assert (name, start) in met
                 if met != picture.strands_at(start + x, y, ROUNDING):
@@ -206,13 +193,9 @@ def check_plies_go_together(picture, plies):
 
 def check(diameter, width, cord, plies, counts=""):
     options = f"-d {diameter} -w {width} -c {cord} --plies {plies} {counts}"
-    print(options, flush=True)  # If a check fails, the last line says for which knot.
-    command = [os.environ["PROGRAM"], *options.split(), "--svg", "knot.svg"]
-    sheet = subprocess.check_output(command, text=True)
-    leads, bights = map(int, re.search(r"(\d+) leads, (\d+) bights", sheet).groups())
-    passes = re.findall(r"^Pass +\d+ +(\w+) +to \w+ +(.*)", sheet, re.MULTILINE)
-    picture = Picture("knot.svg")
-    assert set(sheet.splitlines()[:2]) <= {node.text for node in picture.root.findall(".//{*}text")}
+    sheet, picture = run(options, Picture)
+    leads, bights, passes = sheet.leads, sheet.bights, sheet.passes
+    assert set(sheet.headings) <= picture.texts
 
     # There's a name for each pin but no pin, and one number for each pass.
     assert len(picture.by_id["pins"]) == len(passes) == 2 * bights
