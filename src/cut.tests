@@ -1,6 +1,5 @@
 import ./fit { Length, max_plies }
-
-const tiller = Measurements { diameter: 32, width: 40, cord: 4 }
+import ./fixtures { tiller }
 
 test "the cord is long enough to circle the handle once for each lead" {
   leads = each(3..10)

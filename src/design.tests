@@ -1,4 +1,5 @@
-const tiller = Measurements { diameter: 32, width: 40, cord: 4 }
+import ./fixtures { tiller }
+import ./printed
 
 fn counts(sizes: Measurements, wish: Wish = Wish {}) -> (Int, Int) {
   chosen = choose(sizes, wish)
@@ -96,16 +97,17 @@ fn knots_that_fit(sizes: Measurements, wish: Wish) -> List<Measured> {
       if leads != (wish.leads else leads) or bights != (wish.bights else bights) { continue }
       if leads.gcd(bights) == 1 and sizes.has_room(leads, bights) {
         length = cut.metres(sizes, leads, bights)
-        found.push(Measured { leads, bights, length, millimetres: printed_millimetres(length) })
+        found.push(Measured {
+          leads,
+          bights,
+          length,
+          millimetres: printed.length(cut.text(length)),
+        })
       }
     }
   }
 
   found
-}
-
-fn printed_millimetres(length: F64) -> Int {
-  cut.text(length).replace(".", "").replace(" m", "00").to_int() else panic("it isn't a length")
 }
 
 test "matches a search of every pair of counts, with just enough for each and just too little" {

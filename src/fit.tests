@@ -1,7 +1,6 @@
 import math { pi }
+import ./fixtures { tiller }
 import ./knot { min_bights, min_leads }
-
-const tiller = Measurements { diameter: 32, width: 40, cord: 4 }
 
 expect tiller.has_room(8, 12)
 expect not tiller.has_room(8, 13)

@@ -1,5 +1,6 @@
 // These tests run the real main on a simulated machine.
 import server/scenarios { CommandResult, read_file, run_command, write_file }
+import ./printed { length_after }
 
 // ---- Helpers ----
 
@@ -24,12 +25,6 @@ fn refused(message: Str) -> CommandResult {
 
 fn too_short(metres: Str, ending: Str = "") -> CommandResult {
   refused("too short: the shortest knot that fits takes {metres} m of cord{ending}")
-}
-
-// Reads a length such as "1.9 m" that comes after some words, in millimetres.
-fn length_after(text: Str, words: Str) -> Int {
-  (_, some(rest)) = text.cut_text(words) else panic("those words weren't printed")
-  (rest.cut(' ').0.replace(".", "").to_int() else panic("no length follows those words")) * 100
 }
 
 fn have_option(millimetres: Int) -> Text {

@@ -1,14 +1,10 @@
 import ./crowded
 import ./design
 import ./fit { Length }
+import ./fixtures { knot_of, tiller }
 import ./knot { Bights, Leads }
+import ./printed { figure_after, length_after, word_after }
 import ./strand { Strand }
-
-const tiller = Measurements { diameter: 32, width: 40, cord: 4 }
-
-fn knot_of(leads: Leads, bights: Bights) -> Knot {
-  Knot.of(leads, bights) else panic("the test's counts have a common factor")
-}
 
 expect subtitle(Measurements { diameter: 100, width: 40.5, cord: 4.762 })
   == "Handle 100 mm, band 40.5 mm, cord 4.762 mm"
@@ -22,16 +18,6 @@ expect preface(Measurements { diameter: 0.032, width: 0.04, cord: 0.004 }, knot_
 expect travel(knot_of(5, 4)) == "2.5 pin spaces"
 expect travel(knot_of(8, 3)) == "1 full turn and 1 pin space"
 expect travel(knot_of(9, 2)) == "2 full turns and 0.5 pin spaces"
-
-fn word_after(text: Str, words: Str) -> Text {
-  (_, some(rest)) = text.cut_text(words) else panic("the sheet doesn't have those words")
-  rest.words().first() else panic("nothing follows those words")
-}
-
-// Reads the number that comes after some words on the sheet.
-fn figure(text: Str, words: Str) -> F64 {
-  word_after(text, words).to_float() else panic("no number follows those words")
-}
 
 data Sample { sizes: Measurements, knot: Knot, diameter: F64, width: F64, cord: F64 }
 
@@ -77,10 +63,12 @@ fn samples(plies: Plies) -> List<Sample> {
   found
 }
 
-fn Sample.figure_after(self, words: Str) -> F64 { figure(preface(@sizes, @knot), words) }
+fn Sample.figure_after(self, words: Str) -> F64 { figure_after(preface(@sizes, @knot), words) }
 
 // What's left of the length to cut, in millimetres, once each end has a tail of 30 thicknesses.
-fn Sample.cord_to_weave(self) -> F64 { @figure_after("Cut about") * 1000.0 - 60.0 * @cord }
+fn cord_to_weave(sizes: Measurements, knot: Knot) -> F64 {
+  F64(length_after(preface(sizes, knot), "Cut about ")) - 60.0 * F64(sizes.cord.units) / 1000.0
+}
 
 // Where the middle of the cord is in space, some steps into the first pass. Unlike the estimate,
 // it curves round each pin, and rises and dives in a smooth wave.
@@ -112,8 +100,8 @@ fn Sample.finished_length(self) -> F64 {
 
 test "a sailor who cuts what the sheet says has both tails and some slack, but little waste" {
   for sample in samples(1) {
-    expect sample.cord_to_weave() >= 1.03 * sample.finished_length()
-    expect sample.cord_to_weave() <= 1.15 * sample.finished_length() + 100.0
+    expect cord_to_weave(sample.sizes, sample.knot) >= 1.03 * sample.finished_length()
+    expect cord_to_weave(sample.sizes, sample.knot) <= 1.15 * sample.finished_length() + 100.0
   }
 }
 
@@ -134,9 +122,8 @@ test "the length to cut is enough for every ply and both tails, however crowded 
   (leads, bights) = each((3, 2), (3, 100), (4, 3), (4, 101), (9, 10), (41, 2), (40, 41))
   for (sizes, knot) in crowded.designs(each(2..=5), leads, bights) {
     cord = F64(sizes.cord.units) / 1000.0
-    to_weave = figure(preface(sizes, knot), "Cut about") * 1000.0 - 60.0 * cord
     needed = plied_length(sizes, knot) * cord
-    expect 1.02 * needed <= to_weave <= 1.15 * needed + 100.0
+    expect 1.02 * needed <= cord_to_weave(sizes, knot) <= 1.15 * needed + 100.0
   }
 }
 
@@ -147,7 +134,7 @@ test "the length to cut is a tenth more than straight passes take, plus tails, r
     across_band = F64(2 * knot.bights) * (width - sample.plies() * cord)
     up_and_down = F64(2 * knot.bights * knot.leads) * cord
     with_slack = 1.1 * sample.plies() * round_handle.hypot(across_band).hypot(up_and_down)
-    expect with_slack <= sample.cord_to_weave() < with_slack + 100.0
+    expect with_slack <= cord_to_weave(sample.sizes, sample.knot) < with_slack + 100.0
   }
 }
 
@@ -233,9 +220,10 @@ test "a sailor who follows the sheet ties one alternating ring" {
   // His grid is the one that the preface describes.
   text = preface(tiller, knot)
   slant = if text.contains("full turn") {
-    figure(text, "right by") * F64(bights) + figure(text.replace("turns", "turn"), "turn and")
+    figure_after(text, "right by") * F64(bights)
+      + figure_after(text.replace("turns", "turn"), "turn and")
   } else {
-    figure(text, "right by")
+    figure_after(text, "right by")
   }
 
   expect 2.0 * slant == F64(leads)
