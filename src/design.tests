@@ -42,6 +42,39 @@ test "one count is too tight if it only has room beside those that share a facto
   expect counts(sizes, Wish { leads: 4 }) fails :too_tight
 }
 
+// A knot and its length to cut. `millimetres` is that length as it's printed.
+data Measured { leads: Leads, bights: Bights, length: F64, millimetres: Int }
+
+// This is the slow model of the choice. It tries every pair of counts.
+fn knots_with_room(sizes: Measurements, wish: Wish) -> List<Measured> {
+  var found = List<Measured>()
+  for leads in 3..50 {
+    for bights in 2..50 {
+      if leads != (wish.leads else leads) or bights != (wish.bights else bights) { continue }
+      if leads.gcd(bights) == 1 and sizes.has_room(leads, bights) {
+        length = cut.metres(sizes, leads, bights)
+        millimetres = printed.length(cut.text(length))
+        found.push(Measured { leads, bights, length, millimetres })
+      }
+    }
+  }
+
+  found
+}
+
+fn fullest_of(knots: [Measured]) -> (Int, Int)? {
+  fullest = try knots.min_by(knot => (-(knot.leads - 1) * knot.bights, knot.leads))
+  (fullest.leads, fullest.bights)
+}
+
+fn compare_with_search(sizes: Measurements, wish: Wish) {
+  if fullest_of(knots_with_room(sizes, wish)) is some(fullest) {
+    expect counts(sizes, wish) == fullest
+  } else {
+    expect counts(sizes, wish) fails :too_tight
+  }
+}
+
 test "matches a search of every pair of counts" {
   sizes = Measurements {
     diameter: each(0.5, 8, 19, 32, 45.5),
@@ -58,22 +91,6 @@ test "matches a search of every pair of counts" {
   }
 }
 
-fn compare_with_search(sizes: Measurements, wish: Wish) {
-  var fitting = List<(Int, Int)>()
-  for leads in 3..50 {
-    for bights in 2..50 {
-      if leads != (wish.leads else leads) or bights != (wish.bights else bights) { continue }
-      if leads.gcd(bights) == 1 and sizes.has_room(leads, bights) { fitting.push((leads, bights)) }
-    }
-  }
-
-  if fitting.min_by(((leads, bights)) => (-(leads - 1) * bights, leads)) is some(fullest) {
-    expect counts(sizes, wish) == fullest
-  } else {
-    expect counts(sizes, wish) fails :too_tight
-  }
-}
-
 expect counts(tiller, Wish { have: 100_000 }) == (9, 10)
 expect counts(tiller, Wish { have: 1.2 }) == (5, 7)
 expect counts(tiller, Wish { leads: 6, have: 1.1 }) fails :too_short(length) and length == 1.2
@@ -85,29 +102,6 @@ expect most_plies(tiller, Wish { have: 0.1 }) is none
 test "a count that only has room beside those that share a factor is too tight, not too short" {
   sizes = Measurements { diameter: 2, width: 40, cord: 4 }
   expect counts(sizes, Wish { leads: 4, have: 0.001 }) fails :too_tight
-}
-
-data Measured { leads: Leads, bights: Bights, length: F64, millimetres: Int }
-
-// Every knot that has room and keeps the counts, with its length to cut.
-fn knots_that_fit(sizes: Measurements, wish: Wish) -> List<Measured> {
-  var found = List<Measured>()
-  for leads in 3..50 {
-    for bights in 2..50 {
-      if leads != (wish.leads else leads) or bights != (wish.bights else bights) { continue }
-      if leads.gcd(bights) == 1 and sizes.has_room(leads, bights) {
-        length = cut.metres(sizes, leads, bights)
-        found.push(Measured {
-          leads,
-          bights,
-          length,
-          millimetres: printed.length(cut.text(length)),
-        })
-      }
-    }
-  }
-
-  found
 }
 
 test "matches a search of every pair of counts, with just enough for each and just too little" {
@@ -127,7 +121,7 @@ test "matches a search of every pair of counts, with just enough for each and ju
     Wish { leads: 4, bights: 3 },
   )
 
-  knots = knots_that_fit(sizes, wish)
+  knots = knots_with_room(sizes, wish)
   shortest = knots.min_by(knot => knot.millimetres) else {
     expect counts(sizes, Wish { ..wish, have: 0.001 }) fails :too_tight
     return
@@ -136,8 +130,8 @@ test "matches a search of every pair of counts, with just enough for each and ju
   for units in Set.of(knots.flat_map(knot => [knot.millimetres, knot.millimetres - 1])) {
     have = Hank.units(units)
     affordable = knots.filter(knot => knot.millimetres <= units)
-    if affordable.min_by(knot => (-(knot.leads - 1) * knot.bights, knot.leads)) is some(fullest) {
-      expect counts(sizes, Wish { ..wish, have }) == (fullest.leads, fullest.bights)
+    if fullest_of(affordable) is some(fullest) {
+      expect counts(sizes, Wish { ..wish, have }) == fullest
     } else {
       expect counts(sizes, Wish { ..wish, have }) fails :too_short(length)
         and length == shortest.length
