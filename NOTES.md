@@ -42,14 +42,11 @@ None.
 - No design is refused for being too loose.
 
 ### Room
-- The band's width is measured to the outside of the cord. Room round the handle is measured along
-  the middle of a cord that lies on it. That's rounded down, so a knot with less than 0.002 mm to
-  spare in the whole turn may count as too tight.
-- With one ply, neighbouring parallel strands are at least √3 thicknesses apart, middle to middle.
-  The leads also fit side by side across the band, and so do two strands for each bight round the
-  handle.
-- With N plies, from 2, the only limit is that those strands are at least N + 1 thicknesses apart.
-  The middle of a strand spans the band's width less N thicknesses.
+- Neighbouring parallel strands are at least √3 thicknesses apart, middle to middle, with one ply, and
+  N + 1 with N plies, from 2. Cord that keeps that distance and fits side by side has room, though a
+  knot with less than 0.002 mm to spare in a whole turn of the handle may count as too tight.
+- The band's width is measured to the outside of the cord, so the middle of a strand of N plies spans
+  that width less N thicknesses.
 - Pins get no room. Nor do four or five plies get more inside a bight, so the innermost ply of a
   shallow one may lap the crossing there by up to half a thickness. It's drawn tucked beneath it.
 
