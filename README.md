@@ -87,9 +87,10 @@ crash, given enough memory.
 
 **A refusal has the right reason and advice.** Counts that share a factor are refused for that, with
 the right number of cords. Any other refusal is for being too tight if no knot has room, and too short
-if one has. The length that it then asks for gets you a knot, and any less doesn't.† Other counts, a
-thinner cord or a wider band is judged to help a tight design just when that change alone, within the
-options' limits, can give a knot room. A longer cord is judged to allow more plies just when it would.
+if one has. If your cord is too short, the length in the refusal gets you a knot, and any less
+doesn't.† Other counts, a thinner cord or a wider band is judged to help a tight design just when that
+change alone, within the options' limits, can give a knot room. A longer cord is judged to allow more
+plies just when more would be accepted with no limit on your cord.
 
 **The sheet and the picture are given the same knot,** which is chosen from your options as they were
 read. Nothing is saved for a refused design, and if you ask for a picture, the sheet isn't begun until
